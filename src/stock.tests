@@ -1,0 +1,49 @@
+const trust = "Dear tractor, are you something I can trust?"
+const robust = "A Russian! So polite, and so robust."
+
+fn pair(call: Str, echo: Str, hope: Str) -> Pair {
+  parse_pair(paragraphs("call {call}\nconfess {echo}\nhope {hope}")[0])
+}
+
+fn all_pairs() -> List<Pair> { things.flat_map(thing => thing.pairs) }
+
+test "the tractor answers as the spec says" {
+  tractor = things.first_where(thing => thing.name == "tractor") else panic("no tractor")
+  expect tractor.pairs.any(pair => pair.call == trust and pair.echo == "Rust.")
+}
+
+test "a false echo, a false rhyme or a limping line is refused" {
+  expect pair(trust, "Rust.", robust).sound == "rʌst"
+  expect pair(trust, each("Robust.", "Wrecked.", ""), robust) fails StockError.false_echo(trust)
+  expect pair(trust, "Rust.", "A Russian! So polite, and so correct.") fails StockError.false_rhyme(
+    _
+  )
+  expect pair(trust, "Rust.", "A Russian! So robust.") fails StockError.stumbles(_)
+  expect pair("Dear tractor, can I trust?", "Rust.", robust) fails StockError.stumbles(_)
+  expect parse_thing("thing tractor\nlevel wall") fails StockError.malformed("thing tractor")
+}
+
+// So one thing can never use up the echoes of another.
+test "no two pairs in the stock have the same echo" {
+  pairs = all_pairs()
+  for pair in pairs {
+    expect pairs.filter(other => other.sound == pair.sound).map(other => other.call) == [pair.call]
+  }
+}
+
+test "each thing has enough to say for three visits, in more than one mood" {
+  for thing in things {
+    expect thing.pairs.size >= 6
+    expect thing.pairs.any(pair => pair.mood != thing.pairs[0].mood)
+  }
+}
+
+test "each answer leads to a mistake of its own, about that thing" {
+  mistakes = all_pairs().filter_map(pair => pair.mistake)
+  expect Set.of(mistakes).size == mistakes.size
+  for thing in things {
+    for pair in thing.pairs {
+      expect (pair.mistake else "").starts_with("the {thing.name}")
+    }
+  }
+}
