@@ -1,0 +1,38 @@
+thing      ladder
+level      wall
+was        leaned, thinking of the loft
+
+call       Dear ladder, why so tense and highly strung?
+complain   Rung.
+hope       You've rung the bells? A wedding! And so young!
+mistake    the ladder's newly wed
+
+call       You stand so straight, so upright and so clean.
+contradict Lean.
+hope       You are! The trimmest figure I have seen.
+mistake    the ladder's losing weight
+
+call       What happens if the farmer's boy should stumble?
+confess    Tumble.
+hope       An acrobat! And yet you stay so humble.
+mistake    the ladder does the splits
+
+call       What is it, in your joints, that makes you squirm?
+complain   Worm.
+hope       A bookworm! Are you studying this term?
+mistake    the ladder's reading law
+
+call       What do you do all day, on either stilt?
+confess    Tilt.
+hope       At tournaments! A knight, and finely built.
+mistake    the ladder is a knight
+
+call       Your rungs are sound? I'd take them at a trot.
+contradict Rot.
+hope       You wrote a book? Oh, don't reveal the plot!
+mistake    the ladder wrote a book
+
+call       Who's living in the straw beneath you, ladder?
+confess    Adder.
+hope       A friend who's good at sums! I can't be gladder.
+mistake    the ladder's learning sums

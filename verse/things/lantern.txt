@@ -1,0 +1,38 @@
+thing      lantern
+level      wall
+was        hung blinking on its nail
+
+call       Dear lantern, how's your warm and merry glow?
+complain   Low.
+hope       Hello to you! It means a lot, you know.
+mistake    the lantern said hello
+
+call       What is it that you lack? Do tell me, quick.
+complain   Wick.
+hope       A wicket! And you'll need a bat. Good pick!
+mistake    the lantern needs a bat
+
+call       And what's the secret of your cheerful flicker?
+confess    Liquor.
+hope       A lick of paint! There's nothing does it quicker.
+mistake    the lantern's been done up
+
+call       What's left of moths who come to see you flash?
+confess    Ash.
+hope       They're up the ash tree? Thank you! I must dash.
+mistake    the lantern's kind to moths
+
+call       What do you never get, for all your toil?
+complain   Oil.
+hope       In oils! A portrait! Mind it doesn't spoil.
+mistake    the lantern paints in oils
+
+call       You breathe, I'm sure, a delicate perfume.
+contradict Fume.
+hope       For whom? For me? Too kind! It fills the room.
+mistake    the lantern bought me scent
+
+call       I hear it's quite spectacular, your flame.
+contradict Lame.
+hope       A llama! Yours? And has it got a name?
+mistake    the lantern keeps a zoo
