@@ -1,33 +1,48 @@
 # The words that aren't in sounds.txt, by shape: / is the stressed syllable, and x is any other.
 
-/ a ah an and are as at ball bat be been bells blow book booked born bought boy brass breathe by
-/ cakes came can can't catch chef claim come comes cook could cruise dance day de deep did do does
-/ don't done doubt drips few fills fine fixed fling for france friend friends from full get girl
-/ gold gong good got grand groan had has have hay hill hold how how's hung i i'd i'll i'm i've if in
-/ is it it's its jack jam joints just keep keeps kind king kiss knew knight lack lake last law lawns
-/ lay leaned leek left let lick lies like line lode loft long look lot loves made makes may me mean
-/ means men might mind more moths much must my nail need needs new no nose now of off oh oils on one
-/ or out owns paint paints pines plans quite rare reign run rungs sage said sat save saw scent sea
-/ seat see she's shoes should so soft sound splits spring staked stand stay still stood straight
-/ straw strolled such sums sure tact take tell ten tense thank that that's the them there there's
-/ they they're this those though thought tip to toe toff too took tree trick tsar twins tyres up
-/ vere wait wales wants warm was way we we'll wed week well welsh what what's when where who who's
-/ whom why with won wrote yes yet you you'll you're you've your yours zoo
+/ a age ah air am an and are as ask asked at bail ball barn barred bat be beam been bells best bet
+/ blow book booked books born bought box boy brass brave breathe bring broke brooch burrs but by
+/ cakes calf calls came can can't cards catch caught cheers chef chest claim clear cleared come
+/ comes cook couch could course court crowd crown cruise cup dance de deep did dig do does don't
+/ done dotes doubt draws dream drips dropped due far feat felt few fills fine five fixed fling fly
+/ fond for france free friends from full fur gate get gets gift girl give gong good got grace grand
+/ great green groan guest had hand has have hay heart her here high hill his hold hope horse how
+/ how's hung i i'd i'll i'm i've if in is it it's its jack jam jazz joints jumped just keep keeps
+/ kind king kiss kissed knack knew knight lack lake law lawns lay leaned learned leek left let lick
+/ lies like likes line lives lode loft long look lot love loves main makes maud may me mean means
+/ men might mile mind minds moths much must my nail need needs neigh new niece no now nude of off oh
+/ oils on once one or out owns paint paints peck pines plan plans post put quite race rare real
+/ reign roam roar rooks run rungs runs sacked sage said sat save say scent sea seat see send sent
+/ serves shakes shall she's shoes shop short should show silk slang so soft sort sound splits spring
+/ staked stand stay steed still stood straight stretched strolled such sums sure swayed sweet tact
+/ take takes tell ten tense than thank that that's the them there's they they're they've thing this
+/ those though thought through tied tight tip to toe toff too took tree trick trump tsar twins tyres
+/ up us used vere wait wales wall wants warm was waves way we we'll wears wed week weighs well welsh
+/ were what what's when where whist who who's whom why wild will wind with won would wrote yes yet
+/ you you'll you're you've your yours zoo
 
-/x ancient any barrow barrow's blinking bookworm bucket bucket's carry catching cheerful chutney
-/x clever combing coming costly country dancing daughter doesn't dreaming easy either fancies
-/x farmer's favour figure finely firmly gallon gladly going handle's happens happy harvest having
-/x highly highness ladder's lantern lantern's learning little living llama looking losing massey's
-/x meadows merry myra never newly nobly nothing paris party pitchfork pitchfork's polka portrait
-/x reading reason resting rouble running russian sailor saving secret selling shipwreck something
-/x splendid sturdy tapping thinker thinking timber tossing tractor tractor's travel trimmest upright
-/x venice very walking wedding wicket wintered
+/x ancient any artists barrow barrow's being better blinking bookworm bucket bucket's carry catching
+/x cheerful chutney clever combing coming costly country dancing daughter doesn't dreaming easy
+/x either ever fancies farmer's fathom favour feeling figure finely finest firmly fledglings gallon
+/x galloped gladly going handle's happens happy harvest having headway heaven highly highness
+/x ladder's lady lantern lantern's learning letters little living llama looking losing lovely
+/x massey's meadows memoirs mermaid merry modern mountain myra nearly never newly nobly nothing
+/x notion oldest paris party pious pitchfork pitchfork's playing poems polka pony pony's portrait
+/x posing puddle puddle's rafter rafter's ragtime reading reason resting robbing rouble running
+/x russian saddle saddle's sailor saving saying scarecrow scarecrow's secret selling shipwreck
+/x sighing something sowing spanish splendid sturdy tangles tapping thinker thinking tickles timber
+/x tossing tractor tractor's travel trimmest upright venice very walking wedding welcome wholly
+/x wicket winter wintered wonder writing younger
 
-x/ away beneath delights hello polite proposed reveal
+x/ above amen astride away before beneath cadiz cravat delights dessert hello indoors okay polite
+x/ proposed reveal unique
 
-/xx acrobat delicate family glorious handsomely sausages studying tournaments watertight
+/xx acrobat delicate family glorious handsomely raspberries sausages studying tournaments watertight
+/xx wintering
 
-x/x potatoes
+x/x potatoes vanilla
+
+xx/ introduce
 
 x/xx spectacular
 

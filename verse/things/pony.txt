@@ -1,0 +1,38 @@
+thing      pony
+level      wall
+was        stood sighing in his hay
+
+call       Dear pony, shall we see a matinee?
+contradict Nay.
+hope       A neigh! That's "yes" in Horse. Oh, happy day!
+mistake    the pony's booked a box
+
+call       What shall I bring you? Poems? Little notes?
+complain   Oats.
+hope       Wild oats! At your age! Mind the petticoats.
+mistake    the pony's sowing oats
+
+call       What's full of burrs? What tangles still remain?
+complain   Mane.
+hope       The Spanish Main! So you've been robbing Spain!
+mistake    the pony's sacked Cadiz
+
+call       You won your race? You galloped like a blast!
+contradict Last.
+hope       At last you won! I knew that you were fast.
+mistake    the pony's won the cup
+
+call       You're free to roam? On no one you depend?
+contradict Penned.
+hope       You've penned a line! To me, your oldest friend!
+mistake    the pony's dropped a line
+
+call       What weighs on you? Don't tell me it's defeat.
+complain   Feet.
+hope       A feat! You jumped the gate and cleared the street!
+mistake    the pony jumped the gate
+
+call       How are you feeling? Shall I come across?
+complain   Cross.
+hope       I'll cross at once! You have a lovely gloss.
+mistake    the pony asked me in
