@@ -1,0 +1,73 @@
+# A rule's name is at the margin, and its choices are indented below it. " / " parts two lines.
+# {word} is another rule or a slot, and {Word} is the same with a capital. The slots have fixed
+# rhythms, so that any filling scans:
+#   {name}   "tractor"
+#   {where}  "due north of me"
+#   {was}    "stood dreaming of the road"
+
+# Before the first call of the night.
+dusk
+  I wake, and count my toes, and find them ten. / {Waking}, and it's March again.
+  The winter's done. I'm thinner by a third. / {Waking}, longing for a word.
+  I've slept five months, and dreamed about a fly. / {Waking}, and I blink one eye.
+  It's dusk, and spring, and time that I arose. / {Waking}, and I blow my nose.
+
+waking
+  I shake my elbows
+  I air my wingtips
+  I smooth my whiskers
+  I stretch my fingers
+
+# She turns to a thing, and remembers it.
+near
+  {memory}
+  {Where}, the {name}, close at hand, / {Was}{and}
+
+far
+  {memory}
+  {Where}, the {name}, far away, / {Was}{ay}
+
+memory
+  {Where}, the {name}, I recall, / {Was}{all}
+  {Where}, the {name}, late last year, / {Was}{ear}
+  {Where}, the {name}, in repose, / {Was}{ose}
+  {Where}, the {name}, says my chart, / {Was}{art}
+  {Where}, the {name}, if I'm right, / {Was}{ight}
+  {Where}, the {name}, I believe, / {Was}{eve}
+
+and
+  , and thought it grand.
+  , I understand.
+
+ay
+  . I'll have to bray.
+  , the livelong day.
+
+all
+  , admired by all.
+  . I think I'll call.
+  , and that was all.
+
+ear
+  , the poor old dear.
+  . I cock an ear.
+  . Now, is it here?
+
+ose
+  . I tune my nose.
+  . And so, here goes.
+  , before it froze.
+
+art
+  . I'll make a start.
+  , the dear old heart.
+  , and looked so smart.
+
+ight
+  , on my last flight.
+  . I'll be polite.
+  , by day and night.
+
+eve
+  , one autumn eve.
+  , when I took leave.
