@@ -1,0 +1,13 @@
+fn rust(distance: Distance) -> Line {
+  :echo(script.Echo { word: "Rust.", sound: "rʌst", distance })
+}
+
+expect text(:verse("Dear tractor")) == "  Dear tractor"
+expect text(rust(1)) == "     .  Rust."
+expect text(rust(3)) == "     .     .     .  Rust."
+expect pause_before(rust(1)) == 380ms and pause_before(rust(10)) == 2s
+
+test "a farther echo is printed farther across" (near: Distance, far: Distance) {
+  column = text(rust(near)).find('R') else panic("it's there")
+  expect (near < far) == (column < (text(rust(far)).find('R') else panic("it's there")))
+}
