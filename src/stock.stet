@@ -5,9 +5,11 @@ import ./prosody
 
 const sounds_file: Str = embed "../verse/sounds.txt"
 const stresses_file: Str = embed "../verse/stresses.txt"
+const dusk_file: Str = embed "../verse/dusk.txt"
 const thing_files: [(Str, Str)] = embed "../verse/things/"
 
 pub const words = Lexicon(sounds_file, stresses_file)
+pub const dusk: List<Pair> = paragraphs(dusk_file).map(parse_pair)
 pub const things: List<Thing> = thing_files.map(((_, text)) => parse_thing(text))
 
 pub type Mood = contradict | confess | complain

@@ -71,3 +71,9 @@ ight
 eve
   , one autumn eve.
   , when I took leave.
+
+# She has used up a thing's echoes.
+spent
+  The {name} and myself have said our say. / It wouldn't do to pester it all day.
+  I've asked the {name} all a lady can. / I bow, and tick it off upon my plan.
+  I pass the {name}, nodding, as friends do. / We're past the need of talking, now, we two.

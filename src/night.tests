@@ -1,0 +1,66 @@
+import ./prosody
+import ./script { Line }
+
+fn played(seed: Int, turns: [Direction]) -> Night {
+  var night = Night(seed)
+  for direction in turns { night.face(direction) }
+  night
+}
+
+// Returns the lines that one more turn adds.
+fn next_verse(edit night: Night, direction: Direction) -> List<Line> {
+  start = night.script.lines.size
+  night.face(direction)
+  copy night.script.lines[start..]
+}
+
+fn spoken(lines: [Line]) -> List<Text> {
+  lines.filter_map(line => if line is :verse(text) { text } else { none })
+}
+
+fn echoes(lines: [Line]) -> List<Echo> {
+  lines.filter_map(line => if line is :echo(echo) { echo } else { none })
+}
+
+// Listens to the finished lines, whichever rule or pair they came from.
+fn check_by_ear(lines: [Line]) {
+  for couplet in spoken(lines).chunks(2) {
+    expect prosody.rhymes(stock.words, couplet[0], couplet[1])
+  }
+
+  for index, line in lines {
+    :echo(echo) = line else continue
+    expect lines[index - 1] is :verse(call) and prosody.is_echo(stock.words, call, echo.word)
+  }
+
+  sounds = echoes(lines).map(echo => stock.words.sound(echo.word))
+  expect Set.of(sounds).size == sounds.size
+}
+
+test "a night is rhyming pentameters, with true echoes that never repeat" (
+  seed: Int,
+  turns: List<Direction>,
+) {
+  check_by_ear(played(seed, turns).script.lines)
+}
+
+test "a verse is to the thing that the seed put there, whatever came before" (
+  seed: Int,
+  turns: List<Direction>,
+  direction: Direction,
+) {
+  barn = Barn(seed)
+  spot = barn.spot(direction)
+  var night = played(seed, turns)
+  verse = next_verse(edit night, direction)
+  expect verse[1] is :heading(text) and text.contains("{direction.title}: the {spot.thing.name}")
+  expect echoes(verse).all(echo => echo.distance == spot.distance)
+}
+
+test "a thing answers until it has said all that it can, and then she lets it be" {
+  var night = Night(1)
+  stock_size = night.barn.spot(:north).thing.pairs.size
+  counts = List.filled_by(6, _ => echoes(next_verse(edit night, :north)).size)
+  expect counts[0] == 2 and counts.sum() == stock_size and counts[5] == 0
+  check_by_ear(night.script.lines)
+}
