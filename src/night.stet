@@ -11,6 +11,7 @@ const barn_distance: Distance = 5
 pub type Night {
   pub readonly barn: Barn,
   pub readonly script: Script,
+  pub readonly faced: List<Direction> = [],  // one for each turn
   composer: Composer,
   rng: random.Rng,
 }
@@ -35,6 +36,7 @@ pub fn Night.face(edit self, direction: Direction) {
   claim @barn == old @barn
 
   spot = copy @barn.spot(direction)
+  @faced.push(direction)
   @script.begin(heading(spot))
   if spot.thing.pairs.all(pair => @script.has_echoed(pair.sound)) {
     @compose("spent", slots(spot))
@@ -43,6 +45,10 @@ pub fn Night.face(edit self, direction: Direction) {
 
   @compose(if spot.distance <= barn_distance { "near" } else { "far" }, slots(spot))
   @ask_twice(spot.thing.pairs, spot.distance)
+}
+
+pub fn Night.unasked(self) -> List<Direction> {
+  Direction.all.filter(direction => not @faced.has(direction))
 }
 
 fn heading(spot: Spot) -> Text {

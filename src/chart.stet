@@ -1,0 +1,45 @@
+// The plan of the barn, as she remembers it from last autumn.
+import ./barn { Direction }
+import ./night { Night }
+
+const cell_width = 22
+
+const rose: List<List<Direction?>> = [
+  [:northwest, :north, :northeast],
+  [:west, none, :east],
+  [:southwest, :south, :southeast],
+  [:up, :down],
+]
+
+// A thing keeps its question mark until she has called to it.
+fn cell(night: Night, direction: Direction) -> Text {
+  name = night.barn.spot(direction).thing.name
+  "{label(direction).pad_start(4)} {name}{if night.unasked().has(direction) { "?" } else { "" }}"
+}
+
+fn label(direction: Direction) -> Text {
+  if direction.level == :wall { direction.short } else { direction.name }
+}
+
+pub fn draw(night: Night) -> Text {
+  rose
+    .map(row => {
+      cells = row.map(place => if place is some(direction) {
+        cell(night, direction)
+      } else {
+        "     /\\oo/\\"
+      })
+
+      Text(cells.map(text => text.pad_end(cell_width)).join("").trim_end())
+    })
+    .join("\n")
+}
+
+pub fn prompt(night: Night) -> Text {
+  unasked = night.unasked()
+  if unasked.is_empty() {
+    return "Her map is finished. Press Enter for dawn, or ask something again."
+  }
+
+  "Where should she face? (Still to ask: {unasked.map(label).join(" ")})"
+}

@@ -1,0 +1,50 @@
+// Understands what the player types.
+import ./barn { Direction }
+import ./lexicon
+import ./night { Night }
+
+pub type Command = face(Direction) | map | help | dawn | unknown
+
+pub const help = """
+  Type where she should face: n, ne, e, se, s, sw, w, nw, up or down.
+  Left, right, behind, again and the name of a thing work too.
+  Enter lets her choose. "map" shows the barn, and "dawn" ends the night.
+  """
+
+const filler: List<Text> = ["ask", "at", "face", "go", "look", "please", "the", "to", "turn"]
+
+const compass_points = 8
+
+// Turns clockwise from the last compass point that she faced. She wakes facing north.
+fn turned(night: Night, points: Int) -> Direction {
+  bearing = night.faced.last_where(direction => direction.level == :wall) else Direction.north
+  Direction.all[(Int(bearing) + points).floor_mod(compass_points)]
+}
+
+pub fn parse(line: Str, night: Night) -> Command {
+  if line.is_blank() {
+    return night.unasked().first().map(direction => Command.face(direction)) else :dawn
+  }
+
+  if line.trim() == "?" { return :help }
+
+  // Joining the words makes "north east", "north-east" and "northeast" the same.
+  word = lexicon.spellings(line).filter(each => not filler.has(each)).join("")
+  for spot in night.barn.spots {
+    names = [spot.direction.name, spot.direction.short, spot.thing.name.replace(" ", "")]
+    if names.has(word) { return :face(spot.direction) }
+  }
+
+  match word {
+    "left" => :face(turned(night, -1))
+    "right" => :face(turned(night, 1))
+    "behind" | "back" | "round" | "around" => :face(turned(night, compass_points / 2))
+    "again" | "ahead" => :face(night.faced.last() else Direction.north)
+    "above" => :face(:up)
+    "below" => :face(:down)
+    "map" | "m" => :map
+    "help" | "h" => :help
+    "dawn" | "sleep" | "quit" | "q" | "exit" => :dawn
+    else => :unknown
+  }
+}

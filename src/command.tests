@@ -1,0 +1,39 @@
+test "a direction can be spelled in the usual ways" {
+  typed =
+    each("ne", "NE", " northeast ", "north east", "North-East", "face to the north east, please")
+  expect parse(typed, Night(1)) == :face(:northeast)
+}
+
+test "each spot answers to its direction and to its thing's name" (seed: Int) {
+  night = Night(seed)
+  for spot in night.barn.spots {
+    for typed in [spot.direction.title, spot.direction.short, "the {spot.thing.name}"] {
+      expect parse(typed, night) == :face(spot.direction)
+    }
+  }
+}
+
+test "turns go from the last compass point that she faced" {
+  var night = Night(1)
+  expect parse("left", night) == :face(:northwest)
+  night.face(:northwest)
+  night.face(:up)
+  expect parse("turn right", night) == :face(:north)
+  expect parse("look behind", night) == :face(:southeast)
+  expect parse("again", night) == :face(:up)
+}
+
+test "an empty line takes her round the whole barn, and then to dawn" (seed: Int) {
+  var night = Night(seed)
+  for _ in Direction.all {
+    :face(direction) = parse("", night) else panic("there's more to ask")
+    night.face(direction)
+  }
+
+  expect night.unasked() == [] and parse(" ", night) == :dawn
+}
+
+expect parse(each("?", "help"), Night(1)) == :help
+expect parse("map", Night(1)) == :map
+expect parse(each("dawn", "quit"), Night(1)) == :dawn
+expect parse(each("12", "the", "north south", "é"), Night(1)) == :unknown
