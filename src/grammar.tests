@@ -22,7 +22,10 @@ fn expansions(template: Str) -> List<Text> {
 }
 
 fn fillings() -> Map<Text, List<Text>> {
+  mistakes = stock.things.flat_map(thing => thing.pairs.filter_map(pair => pair.mistake))
   Map.of_pairs([
+    ("mistake", mistakes),
+    ("other", mistakes),
     ("name", stock.things.map(thing => thing.name)),
     ("was", stock.things.map(thing => thing.was)),
     ("where", Direction.all.map(direction => Text(direction.phrase))),

@@ -3,15 +3,21 @@ import random
 import ./barn { Barn, Direction, Distance, Spot }
 import ./grammar { Composer, Slots }
 import ./script { Echo, Script }
-import ./stock { Mood, Pair }
+import ./stock { Pair }
 
 // The barn itself is all around her, and answers from the middle distance.
 const barn_distance: Distance = 5
+
+// With this many other mistakes in her head, she starts to explain one by another.
+const mistakes_to_tangle = 6
+
+data Mistake { about: Direction, clause: Text }
 
 pub type Night {
   pub readonly barn: Barn,
   pub readonly script: Script,
   pub readonly faced: List<Direction> = [],  // one for each turn
+  mistakes: List<Mistake> = [],
   composer: Composer,
   rng: random.Rng,
 }
@@ -27,7 +33,8 @@ pub fn Night.new(seed: Int) -> Night {
 
   night.script.begin("Dusk")
   night.compose("dusk", Map())
-  night.ask_twice(stock.dusk, barn_distance)
+  first = night.ask(stock.dusk, barn_distance, none)
+  _ = night.ask(stock.dusk, barn_distance, first)
   night
 }
 
@@ -38,13 +45,46 @@ pub fn Night.face(edit self, direction: Direction) {
   spot = copy @barn.spot(direction)
   @faced.push(direction)
   @script.begin(heading(spot))
-  if spot.thing.pairs.all(pair => @script.has_echoed(pair.sound)) {
-    @compose("spent", slots(spot))
+  if @mistakes_about(direction).last() is some(mistake) {
+    @revisit(spot, mistake)
+  } else {
+    @visit(spot)
+  }
+}
+
+// Once she has made a mistake, every first visit brings one in: before her questions, or as one.
+fn Night.visit(edit self, spot: Spot) {
+  var slots = slots_for(spot)
+  memory = if spot.distance <= barn_distance { "near" } else { "far" }
+  var rumours = @mistakes.map(mistake => mistake.clause)
+  if rumours.is_empty() {
+    @compose(memory, slots)
+    @question_twice(spot)
     return
   }
 
-  @compose(if spot.distance <= barn_distance { "near" } else { "far" }, slots(spot))
-  @ask_twice(spot.thing.pairs, spot.distance)
+  rumour = @composer.pick(rumours)
+  slots["mistake"] = rumour
+  if @composer.pick(["gossip", "news"]) == "gossip" {
+    @compose(memory, slots)
+    first = @question(spot)
+    _ = @ask(stock.gossip, spot.distance, first, slots)
+    return
+  }
+
+  rumours.retain(other => other != rumour)
+  is_tangled = rumours.size >= mistakes_to_tangle and @rng.chance(0.5)
+  if is_tangled { slots["other"] = @composer.pick(rumours) }
+  @compose(if is_tangled { "tangle" } else { "news" }, slots)
+  @question_twice(spot)
+}
+
+fn Night.revisit(edit self, spot: Spot, mistake: Str) {
+  var slots = slots_for(spot)
+  slots["mistake"] = mistake
+  is_spent = spot.thing.pairs.all(pair => @script.has_echoed(pair.sound))
+  @compose(if is_spent { "spent" } else { "again" }, slots)
+  @question_twice(spot)
 }
 
 pub fn Night.unasked(self) -> List<Direction> {
@@ -56,7 +96,7 @@ fn heading(spot: Spot) -> Text {
   "{spot.direction.title}: the {spot.thing.name}, {wingbeats} off"
 }
 
-fn slots(spot: Spot) -> Slots {
+fn slots_for(spot: Spot) -> Slots {
   Map.of_pairs([
     ("name", spot.thing.name),
     ("was", spot.thing.was),
@@ -66,19 +106,48 @@ fn slots(spot: Spot) -> Slots {
 
 fn Night.compose(edit self, rule: Str, slots: Slots) { @script.say(@composer.compose(rule, slots)) }
 
-// Makes one of these calls whose echo hasn't been heard, if there's one left. She avoids the mood
-// of the last answer where she can.
-fn Night.ask(edit self, pairs: [Pair], distance: Distance, last_mood: Mood? = none) -> Pair? {
+// Returns what she has come to believe about the thing in this direction, oldest first.
+fn Night.mistakes_about(self, direction: Direction) -> List<Text> {
+  @mistakes.filter(mistake => mistake.about == direction).map(mistake => mistake.clause)
+}
+
+// Makes one of these calls whose echo hasn't been heard, if there's one left. `previous` is the
+// call before it in the same verse.
+fn Night.ask(
+  edit self,
+  pairs: [Pair],
+  distance: Distance,
+  previous: Pair?,
+  slots: Slots = Map(),
+) -> Pair? {
   var shuffled = copy pairs
   @rng.shuffle(edit shuffled)
-  shuffled.sort_by(pair => pair.mood == last_mood)
+  shuffled.sort_by(pair => awkwardness(pair, previous))
   pair = try shuffled.first_where(pair => not @script.has_echoed(pair.sound))
-  @script.call(pair.call, Echo { word: pair.echo, sound: pair.sound, distance })
+  @script.call(grammar.fill(pair.call, slots), Echo {
+    word: pair.echo,
+    sound: pair.sound,
+    distance,
+  })
+
   @script.say([pair.hope])
   pair
 }
 
-fn Night.ask_twice(edit self, pairs: [Pair], distance: Distance) {
-  first = @ask(pairs, distance)
-  _ = @ask(pairs, distance, first?.mood)
+// A verse reads best if its greeting comes first, its "And" comes second, and its mood changes.
+fn awkwardness(pair: Pair, previous: Pair?) -> Int {
+  before = previous else return if pair.call.starts_with("And ") { 1 } else { 0 }
+  if pair.call.starts_with("Dear ") { 2 } else if pair.mood == before.mood { 1 } else { 0 }
+}
+
+// Asks a thing about itself, and believes what she makes of the answer.
+fn Night.question(edit self, spot: Spot, previous: Pair? = none) -> Pair? {
+  pair = try @ask(spot.thing.pairs, spot.distance, previous)
+  if pair.mistake is some(clause) { @mistakes.push(Mistake { about: spot.direction, clause }) }
+  pair
+}
+
+fn Night.question_twice(edit self, spot: Spot) {
+  first = @question(spot)
+  _ = @question(spot, first)
 }

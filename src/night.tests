@@ -64,3 +64,30 @@ test "a thing answers until it has said all that it can, and then she lets it be
   expect counts[0] == 2 and counts.sum() == stock_size and counts[5] == 0
   check_by_ear(night.script.lines)
 }
+
+// Returns the mistakes, out of the whole stock, that these lines repeat.
+fn mistakes_in(lines: [Line]) -> List<Text> {
+  text = spoken(lines).join("\n").lower_ascii()
+  all_mistakes = stock.things.flat_map(thing => thing.pairs.filter_map(pair => pair.mistake))
+  all_mistakes.filter(mistake => text.contains(mistake.lower_ascii()))
+}
+
+// Returns the mistakes that the calls in these lines lead to.
+fn mistakes_made(lines: [Line]) -> List<Text> {
+  calls = spoken(lines)
+  pairs = stock.things.flat_map(thing => thing.pairs.filter(pair => calls.has(pair.call)))
+  pairs.filter_map(pair => pair.mistake)
+}
+
+test "each verse after the first repeats a mistake, and only one that she has made" (
+  seed: Int,
+  turns: List<Direction>,
+) {
+  var night = Night(seed)
+  for direction in turns {
+    made = mistakes_made(night.script.lines)
+    repeated = mistakes_in(next_verse(edit night, direction))
+    expect repeated.is_empty() == made.is_empty()
+    expect repeated.all(mistake => made.has(mistake))
+  }
+}

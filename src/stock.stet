@@ -6,17 +6,19 @@ import ./prosody
 const sounds_file: Str = embed "../verse/sounds.txt"
 const stresses_file: Str = embed "../verse/stresses.txt"
 const dusk_file: Str = embed "../verse/dusk.txt"
+const gossip_file: Str = embed "../verse/gossip.txt"
 const thing_files: [(Str, Str)] = embed "../verse/things/"
 
 pub const words = Lexicon(sounds_file, stresses_file)
 pub const dusk: List<Pair> = paragraphs(dusk_file).map(parse_pair)
+pub const gossip: List<Pair> = paragraphs(gossip_file).map(parse_pair)
 pub const things: List<Thing> = thing_files.map(((_, text)) => parse_thing(text))
 
 pub type Mood = contradict | confess | complain
 
 // A call and its echo, with what the bat makes of them. Only `parse_pair` builds one.
 pub type Pair {
-  pub readonly call: Text,
+  pub readonly call: Text,  // in gossip, this begins with the slot {Mistake}
   pub readonly mood: Mood,
   pub readonly echo: Text,
   pub readonly sound: Sound,    // the echo's
@@ -61,9 +63,10 @@ fn parse_pair(paragraph: Paragraph) -> Pair {
     else => fail malformed(paragraph)
   }
 
+  spoken = call.replace("\{Mistake}", "The tractor is a tsar")
   {
-    if not prosody.is_echo(words, call, echo) { fail StockError.false_echo(call) }
-    if not prosody.rhymes(words, call, hope) { fail StockError.false_rhyme(hope) }
+    if not prosody.is_echo(words, spoken, echo) { fail StockError.false_echo(call) }
+    if not prosody.rhymes(words, spoken, hope) { fail StockError.false_rhyme(hope) }
   } catch prosody.Stumble(why) {
     fail StockError.stumbles("{call} / {hope}: {why}")
   }

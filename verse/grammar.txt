@@ -1,9 +1,10 @@
 # A rule's name is at the margin, and its choices are indented below it. " / " parts two lines.
 # {word} is another rule or a slot, and {Word} is the same with a capital. The slots have fixed
 # rhythms, so that any filling scans:
-#   {name}   "tractor"
-#   {where}  "due north of me"
-#   {was}    "stood dreaming of the road"
+#   {name}     "tractor"
+#   {where}    "due north of me"
+#   {was}      "stood dreaming of the road"
+#   {mistake}  "the tractor is a tsar", and {other} is a second one
 
 # Before the first call of the night.
 dusk
@@ -72,8 +73,33 @@ eve
   , one autumn eve.
   , when I took leave.
 
+# She turns to a thing, with her head full of another.
+news
+  {Mistake}! I can't keep still. / I'll tell the {name}. Yes, I think I will.
+  {Mistake}, and, if that's so, / The {name} will be simply wild to know.
+  Now that {mistake}, I ought / To give the poor old {name} some more thought.
+  I hear {mistake}. Who knows / What news the {name} has? I tune my nose.
+  {Mistake}! Well, well. And now / I give the {name} my politest bow.
+  They say {mistake}. (I do.) / Perhaps the {name} has some good news too.
+  {Mistake}, so who can tell? / The {name} may be doing just as well.
+  {Mistake}, but I'm no snob: / The humble {name} also does its job.
+
+# Her mistakes begin to support each other.
+tangle
+  {Mistake}, and so, of course, / {Other}. I have a source.
+  {Mistake}; and that is why / {Other}. They can't both lie.
+  {Mistake}. That would explain / How come {other}. It's plain!
+  {Mistake}, and, what is more, / {Other}. I'm keeping score.
+
+# She goes back to a thing, believing what she made of it last time.
+again
+  {Mistake}, as I now know. / I'll just go back and say one more hello.
+  {Mistake}! One can't ignore / A friend like that. I turn, and ask some more.
+  I know {mistake}, but still / I haven't, as to details, had my fill.
+  {Mistake}. It told me so. / And so, {where}, once more I go.
+
 # She has used up a thing's echoes.
 spent
-  The {name} and myself have said our say. / It wouldn't do to pester it all day.
-  I've asked the {name} all a lady can. / I bow, and tick it off upon my plan.
-  I pass the {name}, nodding, as friends do. / We're past the need of talking, now, we two.
+  The {name} and myself have said our say. / {Mistake}. Hip hip hooray!
+  I've asked the {name} all a lady can. / {Mistake}. It's on my plan.
+  I pass the {name}, nodding, as friends do. / {Mistake}. That's nothing new.
