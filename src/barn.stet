@@ -1,6 +1,6 @@
 // Where everything is. A seed decides that once, and nothing can change a Barn afterwards.
 import random
-import ./stock { Level, Thing }
+import ./stock { Level, Pair, Thing }
 
 // `phrase` is two beats of verse. She hangs by her feet, which explains the last two.
 pub table Direction | short: Str | title: Str   | phrase: Str          | level: Level {
@@ -17,29 +17,46 @@ pub table Direction | short: Str | title: Str   | phrase: Str          | level: 
 }
 
 const spot_count = 10
+const gone_count = 3
 
 // In wingbeats. No two things are equally far, so each has its own pause and column.
 pub type Distance = Int where 1 <= it <= spot_count
 
-pub data Spot { direction: Direction, thing: Thing, distance: Distance }
+pub data Spot { direction: Direction, thing: Thing, distance: Distance, is_gone: Bool }
+
+fn repertoire(thing: Thing, is_gone: Bool) -> [Pair] {
+  if is_gone { thing.blanks } else { thing.pairs }
+}
+
+// Returns what she can call here.
+pub fn Spot.pairs(self) -> [Pair] { repertoire(@thing, @is_gone) }
 
 pub type Barn { pub readonly spots: List<Spot> } where spots.size == spot_count
 
 pub fn Barn.new(seed: Int) -> Barn {
   var rng = random.stream(seed, 0)
-  var unplaced = copy stock.things
-  rng.shuffle(edit unplaced)
+  var unplaced = List.filled_by(stock.things.size, index => index)
   var distances = List.filled_by(spot_count, index => Distance(index + 1))
+  var directions = copy Direction.all[..]
+  rng.shuffle(edit unplaced)
   rng.shuffle(edit distances)
+  rng.shuffle(edit directions)
 
   var spots = List<Spot>()
-  for index, direction in Direction.all {
-    found = unplaced.find_where(thing => thing.level == direction.level)
+  for index, direction in directions {
+    // Nothing on the floor is ever gone, so the next direction takes that turn.
+    is_gone = direction.level != :floor and spots.count(spot => spot.is_gone) < gone_count
+    found = unplaced.find_where(each => fits(stock.things[each], direction, is_gone))
       else panic("the stock has enough things for each level")
-    spots.push(Spot { direction, thing: unplaced.remove(found), distance: distances[index] })
+    thing = stock.things[unplaced.remove(found)]
+    spots.push(Spot { direction, thing, distance: distances[index], is_gone })
   }
 
-  Barn { spots }
+  Barn { spots: spots.sorted_by(spot => Int(spot.direction)) }
+}
+
+fn fits(thing: Thing, direction: Direction, is_gone: Bool) -> Bool {
+  thing.level == direction.level and not repertoire(thing, is_gone).is_empty()
 }
 
 pub fn Barn.spot(self, direction: Direction) -> read Spot { @spots[Int(direction)] }

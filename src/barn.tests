@@ -17,3 +17,12 @@ test "seeds differ, and between them use the whole stock" {
   expect Set.of(layouts).size >= 195
   expect stock.things.all(thing => layouts.any(layout => layout.has(thing.name)))
 }
+
+test "three things have gone, and only they leave blanks" (seed: Int) {
+  barn = Barn(seed)
+  expect barn.spots.count(spot => spot.is_gone) == 3
+  for spot in barn.spots {
+    expect spot.pairs().size >= 2
+    expect spot.pairs().all(pair => (pair.mood == :missing) == spot.is_gone)
+  }
+}

@@ -3,7 +3,7 @@ import ./barn { Direction }
 import ./lexicon
 import ./night { Night }
 
-pub type Command = face(Direction) | map | help | dawn | unknown
+pub type Command = face(Direction) | map | help | dawn | missing_word | unknown
 
 pub const help = """
   Type where she should face: n, ne, e, se, s, sw, w, nw, up or down.
@@ -21,9 +21,18 @@ fn turned(night: Night, points: Int) -> Direction {
   Direction.all[(Int(bearing) + points).floor_mod(compass_points)]
 }
 
+// Whether this is the word that a blank has stood for tonight.
+fn is_missing(word: Str, night: Night) -> Bool {
+  night.script.lines.any(line => {
+    line is :echo(echo) and echo.is_blank and lexicon.spellings(echo.word).join("") == word
+  })
+}
+
 pub fn parse(line: Str, night: Night) -> Command {
   if line.is_blank() {
-    return night.unasked().first().map(direction => Command.face(direction)) else :dawn
+    next =
+      night.unasked().first_where(direction => not night.is_shy_of(direction)) else return :dawn
+    return :face(next)
   }
 
   if line.trim() == "?" { return :help }
@@ -45,6 +54,6 @@ pub fn parse(line: Str, night: Night) -> Command {
     "map" | "m" => :map
     "help" | "h" => :help
     "dawn" | "sleep" | "quit" | "q" | "exit" => :dawn
-    else => :unknown
+    else => if is_missing(word, night) { :missing_word } else { :unknown }
   }
 }

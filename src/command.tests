@@ -37,3 +37,12 @@ expect parse(each("?", "help"), Night(1)) == :help
 expect parse("map", Night(1)) == :map
 expect parse(each("dawn", "quit"), Night(1)) == :dawn
 expect parse(each("12", "the", "north south", "é"), Night(1)) == :unknown
+
+test "a missing word is recognised once its blank has been left" {
+  var night = Night(1)
+  gone = copy night.barn.spots.first_where(spot => spot.is_gone) else panic("three have gone")
+  expect gone.pairs().all(pair => parse(pair.echo, night) != :missing_word)
+
+  while parse("", night) is :face(direction) { night.face(direction) }
+  expect gone.pairs().any(pair => parse(pair.echo, night) == :missing_word)
+}

@@ -22,7 +22,7 @@ fn expansions(template: Str) -> List<Text> {
 }
 
 fn fillings() -> Map<Text, List<Text>> {
-  mistakes = stock.things.flat_map(thing => thing.pairs.filter_map(pair => pair.mistake))
+  mistakes = stock.things.flat_map(thing => thing.all_pairs().filter_map(pair => pair.mistake))
   Map.of_pairs([
     ("mistake", mistakes),
     ("other", mistakes),

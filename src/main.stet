@@ -42,6 +42,7 @@ fn play(seed: Int, is_quick: Bool) {
       :help => Console.print("\n{command.help}")
       :unknown =>
         Console.print("She begs your pardon. Try a direction, such as north, or \"help\".")
+      :missing_word => Console.print("You heard it too. Best not to tell her.")
       :dawn => break
     }
 

@@ -21,7 +21,7 @@ test "an echo is held back for as long as its distance takes" with scenarios {
   with_barn(() => {
     process = start_command("--seed 1")
     _ = tasks.sleep(1m)
-    for spot in Night(1).barn.spots {
+    for spot in Night(1).barn.spots.sorted_by(spot => spot.is_gone) {
       seen = process.stdout().size
       process.type_text("{spot.direction.short}\n")
 
@@ -46,10 +46,10 @@ test "she asks pardon for nonsense, and carries on" with scenarios {
 
 test "the map loses a question mark for each thing that she asks" with scenarios {
   with_barn(() => {
-    name = Night(1).barn.spot(:east).thing.name
-    text = transcript("-q -s 1", "e\nmap\n")
-    expect text.count(" e {name}?\n") == 1 and text.count(" e {name}\n") == 1
-    expect text.contains("(Still to ask: n ne se s sw w nw up down)")
+    name = Night(1).barn.spot(:down).thing.name
+    text = transcript("-q -s 1", "d\nmap\n")
+    expect text.count("down {name}?\n") == 1 and text.count("down {name}\n") == 1
+    expect text.contains("(Still to ask: n ne e se s sw w nw up)")
   })
 }
 

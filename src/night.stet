@@ -45,19 +45,24 @@ pub fn Night.face(edit self, direction: Direction) {
   spot = copy @barn.spot(direction)
   @faced.push(direction)
   @script.begin(heading(spot))
-  if @mistakes_about(direction).last() is some(mistake) {
+  if @is_shy_of(direction) {
+    @compose("shy", slots_for(spot))
+    @script.remark("She wants to hear a few more echoes before she calls there.")
+  } else if @mistakes_about(direction).last() is some(mistake) {
     @revisit(spot, mistake)
   } else {
     @visit(spot)
   }
 }
 
-// Once she has made a mistake, every first visit brings one in: before her questions, or as one.
+// Once she has made a mistake, a first visit brings one in: before her questions, or as one. But
+// she doesn't gossip where a thing has gone, since that verse needs her memory of it and its
+// silence.
 fn Night.visit(edit self, spot: Spot) {
   var slots = slots_for(spot)
   memory = if spot.distance <= barn_distance { "near" } else { "far" }
   var rumours = @mistakes.map(mistake => mistake.clause)
-  if rumours.is_empty() {
+  if rumours.is_empty() or spot.is_gone {
     @compose(memory, slots)
     @question_twice(spot)
     return
@@ -82,13 +87,19 @@ fn Night.visit(edit self, spot: Spot) {
 fn Night.revisit(edit self, spot: Spot, mistake: Str) {
   var slots = slots_for(spot)
   slots["mistake"] = mistake
-  is_spent = spot.thing.pairs.all(pair => @script.has_echoed(pair.sound))
-  @compose(if is_spent { "spent" } else { "again" }, slots)
+  is_spent = spot.pairs().all(pair => @script.has_echoed(pair.sound))
+  rule = if is_spent { "spent" } else { "again" }
+  @compose(if spot.is_gone { "{rule}-gone" } else { rule }, slots)
   @question_twice(spot)
 }
 
+pub fn Night.is_shy_of(self, direction: Direction) -> Bool {
+  @barn.spot(direction).is_gone and not @script.is_ready_for_blanks()
+}
+
+// She never asks a thing without getting it wrong.
 pub fn Night.unasked(self) -> List<Direction> {
-  Direction.all.filter(direction => not @faced.has(direction))
+  Direction.all.filter(direction => @mistakes_about(direction).is_empty())
 }
 
 fn heading(spot: Spot) -> Text {
@@ -123,15 +134,15 @@ fn Night.ask(
   var shuffled = copy pairs
   @rng.shuffle(edit shuffled)
   shuffled.sort_by(pair => awkwardness(pair, previous))
-  pair = try shuffled.first_where(pair => not @script.has_echoed(pair.sound))
-  @script.call(grammar.fill(pair.call, slots), Echo {
-    word: pair.echo,
-    sound: pair.sound,
-    distance,
-  })
+  for pair in shuffled {
+    echo = Echo { word: pair.echo, sound: pair.sound, distance, is_blank: pair.mood == :missing }
+    if not @script.allows(echo) { continue }
+    @script.call(grammar.fill(pair.call, slots), echo)
+    @script.say([pair.hope])
+    return pair
+  }
 
-  @script.say([pair.hope])
-  pair
+  none
 }
 
 // A verse reads best if its greeting comes first, its "And" comes second, and its mood changes.
@@ -142,7 +153,7 @@ fn awkwardness(pair: Pair, previous: Pair?) -> Int {
 
 // Asks a thing about itself, and believes what she makes of the answer.
 fn Night.question(edit self, spot: Spot, previous: Pair? = none) -> Pair? {
-  pair = try @ask(spot.thing.pairs, spot.distance, previous)
+  pair = try @ask(spot.pairs(), spot.distance, previous)
   if pair.mistake is some(clause) { @mistakes.push(Mistake { about: spot.direction, clause }) }
   pair
 }

@@ -59,8 +59,8 @@ test "a verse is to the thing that the seed put there, whatever came before" (
 
 test "a thing answers until it has said all that it can, and then she lets it be" {
   var night = Night(1)
-  stock_size = night.barn.spot(:north).thing.pairs.size
-  counts = List.filled_by(6, _ => echoes(next_verse(edit night, :north)).size)
+  stock_size = night.barn.spot(:down).thing.pairs.size
+  counts = List.filled_by(6, _ => echoes(next_verse(edit night, :down)).size)
   expect counts[0] == 2 and counts.sum() == stock_size and counts[5] == 0
   check_by_ear(night.script.lines)
 }
@@ -68,14 +68,14 @@ test "a thing answers until it has said all that it can, and then she lets it be
 // Returns the mistakes, out of the whole stock, that these lines repeat.
 fn mistakes_in(lines: [Line]) -> List<Text> {
   text = spoken(lines).join("\n").lower_ascii()
-  all_mistakes = stock.things.flat_map(thing => thing.pairs.filter_map(pair => pair.mistake))
+  all_mistakes = stock.things.flat_map(thing => thing.all_pairs().filter_map(pair => pair.mistake))
   all_mistakes.filter(mistake => text.contains(mistake.lower_ascii()))
 }
 
 // Returns the mistakes that the calls in these lines lead to.
 fn mistakes_made(lines: [Line]) -> List<Text> {
   calls = spoken(lines)
-  pairs = stock.things.flat_map(thing => thing.pairs.filter(pair => calls.has(pair.call)))
+  pairs = stock.things.flat_map(thing => thing.all_pairs().filter(pair => calls.has(pair.call)))
   pairs.filter_map(pair => pair.mistake)
 }
 
@@ -85,9 +85,29 @@ test "each verse after the first repeats a mistake, and only one that she has ma
 ) {
   var night = Night(seed)
   for direction in turns {
+    was_unasked = night.unasked().has(direction)
     made = mistakes_made(night.script.lines)
     repeated = mistakes_in(next_verse(edit night, direction))
-    expect repeated.is_empty() == made.is_empty()
+    is_first_silence = night.barn.spot(direction).is_gone and was_unasked
+    expect repeated.is_empty() == (made.is_empty() or is_first_silence)
     expect repeated.all(mistake => made.has(mistake))
   }
+}
+
+test "what has gone leaves blanks, once six echoes have been heard" (
+  seed: Int,
+  turns: List<Direction>,
+  direction: Direction,
+) {
+  var night = played(seed, turns)
+  heard = echoes(night.script.lines).count(echo => not echo.is_blank)
+  was_unasked = night.unasked().has(direction)
+  answers = echoes(next_verse(edit night, direction))
+  is_gone = night.barn.spot(direction).is_gone
+  expect answers.all(echo => echo.is_blank == is_gone)
+  if was_unasked {
+    expect answers.size == if is_gone and heard < 6 { 0 } else { 2 }
+  }
+
+  expect night.unasked().has(direction) == (is_gone and heard < 6)
 }

@@ -3,9 +3,12 @@
 import ./barn { Distance }
 import ./lexicon { Sound }
 
-pub data Echo { word: Text, sound: Sound, distance: Distance }
+// It takes this many echoes to learn the trick, and so to hear one that isn't there.
+const echoes_before_blanks = 6
 
-pub type Line = heading(Text) | verse(Text) | echo(Echo) | gap
+pub data Echo { word: Text, sound: Sound, distance: Distance, is_blank: Bool = false }
+
+pub type Line = heading(Text) | aside(Text) | verse(Text) | echo(Echo) | gap
 
 pub type Script { pub readonly lines: List<Line> = [] }
   // No echo comes twice, however it's spelled.
@@ -17,10 +20,23 @@ pub type Script { pub readonly lines: List<Line> = [] }
     }
   }
 
+  // No blank comes before six echoes have been heard.
+  claim every at in 0..@lines.size {
+    if @lines[at] is :echo(echo) and echo.is_blank { @lines[..at].count(is_heard) >= 6 }
+  }
+
+fn is_heard(line: Line) -> Bool { line is :echo(echo) and not echo.is_blank }
+
 pub fn Script.new() -> Script { Script {} }
 
 pub fn Script.has_echoed(self, sound: Str) -> Bool {
   @lines.any(line => line is :echo(echo) and echo.sound == sound)
+}
+
+pub fn Script.is_ready_for_blanks(self) -> Bool { @lines.count(is_heard) >= echoes_before_blanks }
+
+pub fn Script.allows(self, echo: Echo) -> Bool {
+  not @has_echoed(echo.sound) and (not echo.is_blank or @is_ready_for_blanks())
 }
 
 // Sets a new verse apart from the one before.
@@ -29,13 +45,15 @@ pub fn Script.begin(edit self, heading: Str) {
   @lines.push(:heading(heading))
 }
 
+pub fn Script.remark(edit self, aside: Str) { @lines.push(:aside(aside)) }
+
 pub fn Script.say(edit self, verse: [Text]) {
   for line in verse { @lines.push(:verse(line)) }
 }
 
 // An echo can only be added straight after its call.
 pub fn Script.call(edit self, call: Str, take echo: Echo) {
-  proved require not @has_echoed(echo.sound)
+  proved require @allows(echo)
 
   @lines.push(:verse(call))
   @lines.push(:echo(echo))

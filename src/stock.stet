@@ -14,7 +14,8 @@ pub const dusk: List<Pair> = paragraphs(dusk_file).map(parse_pair)
 pub const gossip: List<Pair> = paragraphs(gossip_file).map(parse_pair)
 pub const things: List<Thing> = thing_files.map(((_, text)) => parse_thing(text))
 
-pub type Mood = contradict | confess | complain
+// A `missing` echo belongs to a thing that has gone, and is left for the reader to hear.
+pub type Mood = contradict | confess | complain | missing
 
 // A call and its echo, with what the bat makes of them. Only `parse_pair` builds one.
 pub type Pair {
@@ -31,9 +32,12 @@ pub type Level = wall | roof | floor
 pub data Thing {
   name: Text,  // two syllables, with the stress on the first
   level: Level,
-  was: Text,  // what it did last autumn, in three beats
-  pairs: List<Pair>,
+  was: Text,           // what it did last autumn, in three beats
+  pairs: List<Pair>,   // empty if it's never there
+  blanks: List<Pair>,  // empty if it's never gone
 }
+
+pub fn Thing.all_pairs(self) -> List<Pair> { @pairs + @blanks }
 
 // Each holds the line, or the paragraph's first line, that's at fault.
 pub type StockError = malformed(Text) | false_echo(Text) | false_rhyme(Text) | stumbles(Text)
@@ -78,10 +82,12 @@ fn parse_thing(text: Str) -> Thing {
   blocks = paragraphs(text)
   head = blocks.first() else fail StockError.malformed("")
   [("thing", name), ("level", level), ("was", was)] = head else fail malformed(head)
+  pairs = blocks[1..].map(parse_pair)
   Thing {
     name,
     level: Level.from_name(level) else fail malformed(head),
     was,
-    pairs: blocks[1..].map(parse_pair),
+    pairs: pairs.filter(pair => pair.mood != :missing),
+    blanks: pairs.filter(pair => pair.mood == :missing),
   }
 }

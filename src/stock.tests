@@ -5,7 +5,7 @@ fn pair(call: Str, echo: Str, hope: Str) -> Pair {
   parse_pair(paragraphs("call {call}\nconfess {echo}\nhope {hope}")[0])
 }
 
-fn all_pairs() -> List<Pair> { dusk + gossip + things.flat_map(thing => thing.pairs) }
+fn all_pairs() -> List<Pair> { dusk + gossip + things.flat_map(thing => thing.all_pairs()) }
 
 test "the tractor answers as the spec says" {
   tractor = things.first_where(thing => thing.name == "tractor") else panic("no tractor")
@@ -31,8 +31,19 @@ test "no two pairs in the stock have the same echo" {
   }
 }
 
-test "each thing has enough to say for three visits, in more than one mood" {
+test "a thing that can be gone has two blanks, and she never says the missing word" {
   for thing in things {
+    expect thing.blanks.size >= 2 or (thing.blanks.is_empty() and not thing.pairs.is_empty())
+    for pair in thing.blanks {
+      said = lexicon.spellings("{pair.hope} {pair.mistake else ""}")
+      expect not said.has(lexicon.spellings(pair.echo).join(" "))
+    }
+  }
+}
+
+test "a thing that can be there has enough to say for three visits, in more than one mood" {
+  for thing in things {
+    if thing.pairs.is_empty() { continue }
     expect thing.pairs.size >= 6
     expect thing.pairs.any(pair => pair.mood != thing.pairs[0].mood)
   }
@@ -42,7 +53,7 @@ test "each answer leads to a mistake of its own, about that thing" {
   mistakes = all_pairs().filter_map(pair => pair.mistake)
   expect Set.of(mistakes).size == mistakes.size
   for thing in things {
-    for pair in thing.pairs {
+    for pair in thing.all_pairs() {
       expect (pair.mistake else "").starts_with("the {thing.name}")
     }
   }

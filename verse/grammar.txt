@@ -103,3 +103,18 @@ spent
   The {name} and myself have said our say. / {Mistake}. Hip hip hooray!
   I've asked the {name} all a lady can. / {Mistake}. It's on my plan.
   I pass the {name}, nodding, as friends do. / {Mistake}. That's nothing new.
+
+# She faces a thing that has gone, before she has heard enough to bear it.
+shy
+  {Where}, the {name}. I'm too shy. / I'll warm my nose on others, then I'll try.
+  {Where}, the {name}. Not just yet. / It's very quiet there. I shall not fret.
+  {Where}, the {name}, dear to me. / I'll ask some others first, and then we'll see.
+
+# She goes back to a thing that has gone.
+again-gone
+  {Mistake}. That must be why. / It cannot hurt to have another try.
+  {Mistake}, or I mistook. / I'll just go back and have another look.
+
+spent-gone
+  I listen for the {name}, all the same. / {Mistake}. It's not to blame.
+  {Mistake}. I know, I know. / I'll only wait a moment, then I'll go.

@@ -36,3 +36,13 @@ call       Who's living in the straw beneath you, ladder?
 confess    Adder.
 hope       A friend who's good at sums! I can't be gladder.
 mistake    the ladder's learning sums
+
+call       Dear ladder, you are there? I'm not mistaken?
+missing    Taken.
+hope       He's lying down, and difficult to waken.
+mistake    the ladder's lying down
+
+call       What did the neighbour want, who came alone?
+missing    Loan.
+hope       He's gone to have a climb, all on his own.
+mistake    the ladder's up a tree

@@ -36,3 +36,13 @@ call       How are you feeling? Shall I come across?
 complain   Cross.
 hope       I'll cross at once! You have a lovely gloss.
 mistake    the pony asked me in
+
+call       Dear pony, are you sulking? Be consoled.
+missing    Sold.
+hope       He's got his nosebag on, against the cold.
+mistake    the pony's having tea
+
+call       Where did they lead you? Was it some affair?
+missing    Fair.
+hope       He's thinking what to say. I know he's there.
+mistake    the pony's lost for words

@@ -36,3 +36,13 @@ call       And is it real, that air of brave repose?
 confess    Pose.
 hope       For artists! Well, I hope they've caught your nose.
 mistake    the scarecrow's posing nude
+
+call       Dear scarecrow, on the Fifth, did your sides split?
+missing    Lit.
+hope       He went out with the boys, and was a hit.
+mistake    the scarecrow's with the boys
+
+call       And what is this my echoes can't avoid?
+missing    Void.
+hope       He's out at work. It's nice to be employed.
+mistake    the scarecrow's found a job

@@ -41,3 +41,13 @@ call       They tell me you're magnificently strong.
 contradict Wrong.
 hope       A gong! You should have had one all along.
 mistake    the tractor won a gong
+
+call       Dear tractor, what new honour's been bestowed?
+missing    Towed.
+hope       Too proud to speak! Or idling down the road.
+mistake    the tractor's just popped out
+
+call       And what is that, where you stand, big and square?
+missing    Air.
+hope       I hear right through him. Slimming, I declare!
+mistake    the tractor's very slim

@@ -1,0 +1,18 @@
+thing      swallow
+level      roof
+was        sat packing for a trip
+
+call       Dear swallow, is my verse a shade high-flown?
+missing    Flown.
+hope       No word. She likes a little time alone.
+mistake    the swallow's indisposed
+
+call       And where are you, you little stowaway?
+missing    Away.
+hope       She's planning some surprise for me, in May.
+mistake    the swallow's due in May
+
+call       What are you, dear, when I hear only mist?
+missing    Missed.
+hope       I'll keep her, all the same, upon my list.
+mistake    the swallow's on her way
