@@ -41,5 +41,5 @@ pub fn prompt(night: Night) -> Text {
     return "Her map is finished. Press Enter for dawn, or ask something again."
   }
 
-  "Where should she face? (Still to ask: {unasked.map(label).join(" ")})"
+  "It's {night.time()}. Where should she face? (Still to ask: {unasked.map(label).join(" ")})"
 }

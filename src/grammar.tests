@@ -62,6 +62,13 @@ test "every couplet that the grammar can compose scans and rhymes" {
   }
 }
 
+test "each thing's couplet in the map scans and rhymes" {
+  all_fillings = fillings()
+  for thing in stock.things {
+    if not thing.pairs.is_empty() { check_couplet(thing.map.join(" / "), all_fillings) }
+  }
+}
+
 test "a slot takes a capital where it's written with one" {
   slots: Slots = Map.of_pairs([("where", "due north"), ("name", "tractor")])
   expect fill("\{Where}, the \{name}.", slots) == "Due north, the tractor."

@@ -32,7 +32,7 @@ fn play(seed: Int, is_quick: Bool) {
   perform(night.script.lines, is_quick)
   Console.print("\nThe barn, as she left it last autumn:\n\n{chart.draw(night)}\n\n{command.help}")
 
-  loop {
+  while not night.is_over() {
     Console.print("\n{chart.prompt(night)}")
     line = input.read_line() else break
     performed = night.script.lines.size
@@ -48,6 +48,10 @@ fn play(seed: Int, is_quick: Bool) {
 
     perform(night.script.lines[performed..], is_quick)
   }
+
+  performed = night.script.lines.size
+  night.end()
+  perform(night.script.lines[performed..], is_quick)
 }
 
 fn main() -> u8 {

@@ -56,3 +56,12 @@ test "the map loses a question mark for each thing that she asks" with scenarios
 test "a seed has to be a number" with scenarios {
   with_barn(() => { expect run_command("--seed hay").exit_code == 2 })
 }
+
+test "dawn comes once, whether it's asked for, input ends or the hours run out" with scenarios {
+  input: Text = each("dawn\nd\n", "", "\n".repeat(11), "d\n".repeat(50))
+  with_barn(() => {
+    text = transcript("-q -s 1", input)
+    expect text.count("\nDawn: her map\n") == 1 and text.count("\nDown: ") <= 40
+    expect (text.lines().last() else "").starts_with("     .")
+  })
+}

@@ -11,6 +11,11 @@ const barn_distance: Distance = 5
 // With this many other mistakes in her head, she starts to explain one by another.
 const mistakes_to_tangle = 6
 
+// A March night runs from eight to six, and each turn takes a quarter of an hour.
+const dusk_hour = 20
+const turns_per_hour = 4
+const turns_per_night = 10 * turns_per_hour
+
 data Mistake { about: Direction, clause: Text }
 
 pub type Night {
@@ -93,6 +98,14 @@ fn Night.revisit(edit self, spot: Spot, mistake: Str) {
   @question_twice(spot)
 }
 
+pub fn Night.is_over(self) -> Bool { @faced.size >= turns_per_night }
+
+// Returns the time on a twelve-hour clock, such as "8:15".
+pub fn Night.time(self) -> Text {
+  hour = (dusk_hour + @faced.size / turns_per_hour - 1) % 12 + 1
+  "{hour}:{(@faced.size % turns_per_hour * 60 / turns_per_hour).zero_pad(2)}"
+}
+
 pub fn Night.is_shy_of(self, direction: Direction) -> Bool {
   @barn.spot(direction).is_gone and not @script.is_ready_for_blanks()
 }
@@ -122,6 +135,10 @@ fn Night.mistakes_about(self, direction: Direction) -> List<Text> {
   @mistakes.filter(mistake => mistake.about == direction).map(mistake => mistake.clause)
 }
 
+fn echo_of(pair: Pair, distance: Distance) -> Echo {
+  Echo { word: pair.echo, sound: pair.sound, distance, is_blank: pair.mood == :missing }
+}
+
 // Makes one of these calls whose echo hasn't been heard, if there's one left. `previous` is the
 // call before it in the same verse.
 fn Night.ask(
@@ -135,7 +152,7 @@ fn Night.ask(
   @rng.shuffle(edit shuffled)
   shuffled.sort_by(pair => awkwardness(pair, previous))
   for pair in shuffled {
-    echo = Echo { word: pair.echo, sound: pair.sound, distance, is_blank: pair.mood == :missing }
+    echo = echo_of(pair, distance)
     if not @script.allows(echo) { continue }
     @script.call(grammar.fill(pair.call, slots), echo)
     @script.say([pair.hope])
@@ -161,4 +178,39 @@ fn Night.question(edit self, spot: Spot, previous: Pair? = none) -> Pair? {
 fn Night.question_twice(edit self, spot: Spot) {
   first = @question(spot)
   _ = @question(spot, first)
+}
+
+// She recites her map, with a couplet for each direction, and the barn has the last word.
+pub fn Night.end(edit self) {
+  claim @barn == old @barn
+
+  @script.begin("Dawn: her map")
+  @compose("dawn", Map())
+  for index, direction in Direction.all {
+    if index % 2 == 0 { @script.break_stanza() }
+    @recite(copy @barn.spot(direction))
+  }
+
+  @script.break_stanza()
+  farewell = @rng.choice(stock.dawn) else panic("verse/dawn.txt isn't empty")
+  echo = echo_of(farewell, barn_distance)
+  @script.say([farewell.hope])
+  if not @script.allows(echo) { panic("dawn's echoes are nobody else's") }
+  @script.call(farewell.call, echo)
+}
+
+fn Night.recite(edit self, spot: Spot) {
+  var slots = slots_for(spot)
+  mistakes = @mistakes_about(spot.direction)
+  if mistakes.is_empty() {
+    @compose("map-unasked", slots)
+    return
+  }
+
+  slots["mistake"] = @composer.pick(mistakes)
+  if spot.is_gone {
+    @compose("map-gone", slots)
+  } else {
+    @script.say(spot.thing.map.map(line => grammar.fill(line, slots)))
+  }
 }

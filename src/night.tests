@@ -111,3 +111,31 @@ test "what has gone leaves blanks, once six echoes have been heard" (
 
   expect night.unasked().has(direction) == (is_gone and heard < 6)
 }
+
+test "at dawn she maps each direction in turn, as she believes it to be" (
+  seed: Int,
+  turns: List<Direction>,
+) {
+  var night = played(seed, turns)
+  made = mistakes_made(night.script.lines)
+  start = night.script.lines.size
+  night.end()
+  check_by_ear(night.script.lines)
+  expect night.script.lines.last() is some(:echo(echo)) and not echo.is_blank
+
+  poem = spoken(night.script.lines[start..])
+  expect poem.size == 24
+  for index, spot in night.barn.spots {
+    couplet = poem[2 + 2 * index..4 + 2 * index].join(" ").lower_ascii()
+    expect couplet.starts_with(spot.direction.phrase) and couplet.contains("the {spot.thing.name}")
+    has_mistake = made.any(mistake => couplet.contains(mistake.lower_ascii()))
+    expect has_mistake != night.unasked().has(spot.direction)
+  }
+}
+
+test "the night runs from eight until six" {
+  times = [0, 1, 16, 20, 39].map(turns => played(1, List.filled(turns, Direction.down)).time())
+  expect times[..] == ["8:00", "8:15", "12:00", "1:00", "5:45"]
+  expect not played(1, List.filled(39, Direction.down)).is_over()
+  expect played(1, List.filled(40, Direction.down)).is_over()
+}

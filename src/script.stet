@@ -45,6 +45,8 @@ pub fn Script.begin(edit self, heading: Str) {
   @lines.push(:heading(heading))
 }
 
+pub fn Script.break_stanza(edit self) { @lines.push(:gap) }
+
 pub fn Script.remark(edit self, aside: Str) { @lines.push(:aside(aside)) }
 
 pub fn Script.say(edit self, verse: [Text]) {

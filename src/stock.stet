@@ -7,11 +7,13 @@ const sounds_file: Str = embed "../verse/sounds.txt"
 const stresses_file: Str = embed "../verse/stresses.txt"
 const dusk_file: Str = embed "../verse/dusk.txt"
 const gossip_file: Str = embed "../verse/gossip.txt"
+const dawn_file: Str = embed "../verse/dawn.txt"
 const thing_files: [(Str, Str)] = embed "../verse/things/"
 
 pub const words = Lexicon(sounds_file, stresses_file)
 pub const dusk: List<Pair> = paragraphs(dusk_file).map(parse_pair)
 pub const gossip: List<Pair> = paragraphs(gossip_file).map(parse_pair)
+pub const dawn: List<Pair> = paragraphs(dawn_file).map(parse_pair)
 pub const things: List<Thing> = thing_files.map(((_, text)) => parse_thing(text))
 
 // A `missing` echo belongs to a thing that has gone, and is left for the reader to hear.
@@ -33,6 +35,7 @@ pub data Thing {
   name: Text,  // two syllables, with the stress on the first
   level: Level,
   was: Text,           // what it did last autumn, in three beats
+  map: List<Text>,     // its couplet in the dawn poem, with the slots {Where} and {Mistake}
   pairs: List<Pair>,   // empty if it's never there
   blanks: List<Pair>,  // empty if it's never gone
 }
@@ -81,12 +84,13 @@ fn parse_pair(paragraph: Paragraph) -> Pair {
 fn parse_thing(text: Str) -> Thing {
   blocks = paragraphs(text)
   head = blocks.first() else fail StockError.malformed("")
-  [("thing", name), ("level", level), ("was", was)] = head else fail malformed(head)
+  [("thing", name), ("level", level), ("was", was), ..] = head else fail malformed(head)
   pairs = blocks[1..].map(parse_pair)
   Thing {
     name,
     level: Level.from_name(level) else fail malformed(head),
     was,
+    map: head[3..].map(((key, line)) => if key == "map" { line } else { fail malformed(head) }),
     pairs: pairs.filter(pair => pair.mood != :missing),
     blanks: pairs.filter(pair => pair.mood == :missing),
   }

@@ -5,7 +5,9 @@ fn pair(call: Str, echo: Str, hope: Str) -> Pair {
   parse_pair(paragraphs("call {call}\nconfess {echo}\nhope {hope}")[0])
 }
 
-fn all_pairs() -> List<Pair> { dusk + gossip + things.flat_map(thing => thing.all_pairs()) }
+fn all_pairs() -> List<Pair> {
+  dusk + gossip + dawn + things.flat_map(thing => thing.all_pairs())
+}
 
 test "the tractor answers as the spec says" {
   tractor = things.first_where(thing => thing.name == "tractor") else panic("no tractor")

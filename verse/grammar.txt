@@ -118,3 +118,29 @@ again-gone
 spent-gone
   I listen for the {name}, all the same. / {Mistake}. It's not to blame.
   {Mistake}. I know, I know. / I'll only wait a moment, then I'll go.
+
+# She begins her map. A thing that answered has its own couplet there, in its file.
+dawn
+  The slates go grey. I hang, and clear my nose, / And here's my map, so far as mapping goes.
+  The blackbird's up. I fold my wings up tight, / And say by heart the map I made tonight.
+  A crack of day has got beneath the door. / I'll say my map, and then I'll say no more.
+  The east turns pink, and I am upside down: / The very pose for poets of renown.
+
+map-gone
+  {Where}, a yard or two of air. / {Mistake}. I've marked it there.
+  {Where}, I've drawn a dotted line. / {Mistake}, and doing fine.
+  {Where}, I've left a little space. / {Mistake}. I'll keep the place.
+  {Where}, my voice did not come back. / {Mistake}. I'm keeping track.
+  {Where}, I only heard the wall. / {Mistake}, dear, that is all.
+
+map-unasked
+  {Where}, the {name}, I presume. / I never asked, but I have left it room.
+  {Where}, the {name}, as before. / I took it all on trust, and asked no more.
+  {Where}, the {name}, from last year. / I've copied it, and hope that it's still here.
+  {Where}, the {name}, at a guess, / And, if I'd asked, it would have told me yes.
+  {Where}, the {name}, I dare say. / It's not the sort of thing that goes away.
+  {Where}, the {name}, so I think. / I've done that bit in pencil, not in ink.
+  {Where}, the {name}, like as not. / I meant to call, but, really, I forgot.
+  {Where}, the {name}, I expect. / I'll send a card, to pardon my neglect.
+  {Where}, the {name}, in the dark. / I've put a very tiny question mark.
+  {Where}, the {name}, safe and sound. / At least, it was, the last time I came round.

@@ -1,6 +1,8 @@
 thing      barrow
 level      wall
 was        lay resting on its nose
+map        {Where}, one wheel, two legs, no shoe.
+map        {Mistake}. I always knew.
 
 call       Dear barrow, what's the reason for that squeal?
 complain   Wheel.

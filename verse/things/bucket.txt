@@ -1,6 +1,8 @@
 thing      bucket
 level      wall
 was        sat catching all the drips
+map        {Where}, a drip, a tinny ring.
+map        {Mistake}, the lucky thing.
 
 call       Dear bucket, you are looking very sleek.
 confess    Leak.

@@ -1,6 +1,8 @@
 thing      ladder
 level      wall
 was        leaned, thinking of the loft
+map        {Where}, twelve rungs that reach the hay.
+map        {Mistake}, I'm glad to say.
 
 call       Dear ladder, why so tense and highly strung?
 complain   Rung.

@@ -1,6 +1,8 @@
 thing      lantern
 level      wall
 was        hung blinking on its nail
+map        {Where}, a small, unlighted moon.
+map        {Mistake}, and none too soon.
 
 call       Dear lantern, how's your warm and merry glow?
 complain   Low.

@@ -1,6 +1,8 @@
 thing      pitchfork
 level      wall
 was        stood combing out the hay
+map        {Where}, three points, and all well meant.
+map        {Mistake}, with my consent.
 
 call       What did you do, dear pitchfork, when we spoke?
 confess    Poke.

@@ -1,6 +1,8 @@
 thing      pony
 level      wall
 was        stood sighing in his hay
+map        {Where}, a warm and breathing hill.
+map        {Mistake}. It's such a thrill.
 
 call       Dear pony, shall we see a matinee?
 contradict Nay.

@@ -1,6 +1,8 @@
 thing      puddle
 level      floor
 was        lay looking at the roof
+map        {Where}, a yard of fallen sky.
+map        {Mistake}, and I know why.
 
 call       Dear puddle, how was winter? Was it nice?
 complain   Ice.

@@ -1,6 +1,8 @@
 thing      rafter
 level      roof
 was        stretched out from wall to wall
+map        {Where}, the beam from which I've hung.
+map        {Mistake}, and feeling young.
 
 call       Dear rafter, you're so young, and good as gold.
 contradict Old.

@@ -1,6 +1,8 @@
 thing      saddle
 level      wall
 was        sat high astride a beam
+map        {Where}, a creak of strap and hide.
+map        {Mistake}, I note with pride.
 
 call       Dear saddle, how it must have felt to soar!
 complain   Sore.

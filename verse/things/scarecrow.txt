@@ -1,6 +1,8 @@
 thing      scarecrow
 level      wall
 was        stood wintering indoors
+map        {Where}, a hat, and arms held out.
+map        {Mistake}, I have no doubt.
 
 call       Dear scarecrow, do the rooks show due respect?
 contradict Pecked.

@@ -1,6 +1,8 @@
 thing      tractor
 level      wall
 was        stood dreaming of the road
+map        {Where}, four wheels and one bad brake.
+map        {Mistake}, and no mistake.
 
 call       Dear tractor, are you something I can trust?
 confess    Rust.
