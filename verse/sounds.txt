@@ -3,39 +3,42 @@
 # General American makes, so that an echo which passes here is true in both.
 
 aboard=əˈbɔrd about=əˈbaʊt above=əˈbʌv ache=eɪk acrobats=ˈækrəbæts across=əˈkrɒs act=ækt adder=ˈædər
-admire=ədˈmaɪr admired=ədˈmaɪrd affair=əˈfɛr afraid=əˈfreɪd again=əˈgɛn age=eɪdʒ agree=əˈgri air=ɛr
-ale=eɪl all=ɔl alone=əˈloʊn along=əˈlɒŋ aloof=əˈluf amiss=əˈmɪs amok=əˈmʌk ape=eɪp appear=əˈpɪr
-appetite=ˈæpɪtaɪt approach=əˈproʊtʃ aristocrats=əˈrɪstəkræts arm=ɑrm arose=əˈroʊz ash=æʃ
-attired=əˈtaɪrd avoid=əˈvɔɪd await=əˈweɪt awake=əˈweɪk away=əˈweɪ axe=æks
+admire=ədˈmaɪr admired=ədˈmaɪrd affair=əˈfɛr afraid=əˈfreɪd again=əˈgɛn age=eɪdʒ ago=əˈgoʊ
+agree=əˈgri ain't=eɪnt air=ɛr ale=eɪl all=ɔl alone=əˈloʊn along=əˈlɒŋ aloof=əˈluf amiss=əˈmɪs
+amok=əˈmʌk ape=eɪp appear=əˈpɪr appetite=ˈæpɪtaɪt approach=əˈproʊtʃ aristocrats=əˈrɪstəkræts arm=ɑrm
+arose=əˈroʊz ash=æʃ aspire=əˈspaɪr assault=əˈsɔlt attired=əˈtaɪrd avoid=əˈvɔɪd await=əˈweɪt
+awake=əˈweɪk away=əˈweɪ axe=æks
 
 back=bæk bait=beɪt bake=beɪk bats=bæts befell=bɪˈfɛl before=bɪˈfɔr begin=bɪˈgɪn believe=bɪˈliv
 bell=bɛl bend=bɛnd benign=bɪˈnaɪn best=bɛst bestow=bɪˈstoʊ bestowed=bɪˈstoʊd better=ˈbɛtər
 beyond=biˈjɒnd big=bɪg bird=bɜrd bit=bɪt blame=bleɪm blast=blɑst bliss=blɪs bloom=blum bored=bɔrd
-born=bɔrn bow=baʊ brag=bræg brain=breɪn brake=breɪk bray=breɪ bright=braɪt broom=brum built=bɪlt
-bulletin=ˈbʊlətɪn bunk=bʌŋk
+born=bɔrn borne=bɔrn bow=baʊ brag=bræg brain=breɪn brake=breɪk bravo=brɑˈvoʊ bray=breɪ bright=braɪt
+broom=brum built=bɪlt bulletin=ˈbʊlətɪn bunk=bʌŋk bye=baɪ
 
-call=kɔl can=kæn care=kɛr career=kəˈrɪr cats=kæts cattle=ˈkætəl celebrate=ˈsɛlɪbreɪt
+call=kɔl can=kæn care=kɛr career=kəˈrɪr cats=kæts cattle=ˈkætəl cause=kɔz celebrate=ˈsɛlɪbreɪt
 champagne=ʃæmˈpeɪn chap=tʃæp charm=tʃɑrm chart=tʃɑrt chatter=ˈtʃætər cheery=ˈtʃɪri cheese=tʃiz
-chic=ʃik cider=ˈsaɪdər cinch=sɪntʃ clean=klin cleft=klɛft clever=ˈklɛvər clock=klɒk cloud=klaʊd
-clover=ˈkloʊvər club=klʌb coach=koʊtʃ cobweb=ˈkɒbwɛb cold=koʊld come=kʌm commence=kəˈmɛns
-condense=kənˈdɛns consent=kənˈsɛnt consoled=kənˈsoʊld control=kənˈtroʊl correct=kəˈrɛkt cough=kɒf
-course=kɔrs creak=krik creek=krik creeping=ˈkripɪŋ crinkle=ˈkrɪŋkəl cross=krɒs crouch=kraʊtʃ
-crumble=ˈkrʌmbəl curd=kɜrd cuss=kʌs
+chic=ʃik choir=kwaɪr cider=ˈsaɪdər cinch=sɪntʃ claws=klɔz clean=klin cleft=klɛft clever=ˈklɛvər
+clock=klɒk cloud=klaʊd clover=ˈkloʊvər club=klʌb coach=koʊtʃ cobweb=ˈkɒbwɛb cold=koʊld come=kʌm
+commence=kəˈmɛns conclude=kənˈklud condense=kənˈdɛns consent=kənˈsɛnt consoled=kənˈsoʊld
+control=kənˈtroʊl coop=kup corn=kɔrn correct=kəˈrɛkt cough=kɒf course=kɔrs creak=krik cream=krim
+creek=krik creeping=ˈkripɪŋ crest=krɛst crinkle=ˈkrɪŋkəl cross=krɒs crouch=kraʊtʃ crude=krud
+crumble=ˈkrʌmbəl cry=kraɪ curd=kɜrd cured=kjʊrd cuss=kʌs
 
 daring=ˈdɛrɪŋ dark=dɑrk dash=dæʃ date=deɪt day=deɪ dear=dɪr debate=dɪˈbeɪt debunk=diˈbʌŋk
 declare=dɪˈklɛr deep=dip defeat=dɪˈfit deft=dɛft delight=dɪˈlaɪt demean=dɪˈmin dense=dɛns
-depend=dɪˈpɛnd devotion=dɪˈvoʊʃən disappoint=dɪsəˈpɔɪnt discuss=dɪˈskʌs disgust=dɪsˈgʌst do=du
-door=dɔr dotty=ˈdɒti double=ˈdʌbəl doubt=daʊt down=daʊn dream=drim drink=drɪŋk drum=drʌm dwell=dwɛl
+depend=dɪˈpɛnd devotion=dɪˈvoʊʃən disappoint=dɪsəˈpɔɪnt discuss=dɪˈskʌs disgust=dɪsˈgʌst
+display=dɪˈspleɪ do=du done=dʌn door=dɔr dotty=ˈdɒti double=ˈdʌbəl doubt=daʊt down=daʊn dream=drim
+drink=drɪŋk drum=drʌm dwell=dwɛl
 
-ear=ɪr eat=it eaten=ˈitən eerie=ˈɪri effect=ɪˈfɛkt employed=ɪmˈplɔɪd end=ɛnd endear=ɪnˈdɪr
-enough=ɪˈnʌf erred=ɜrd esteem=ɪˈstim eton=ˈitən eve=iv expect=ɪkˈspɛkt explain=ɪkˈspleɪn
-explode=ɪkˈsploʊd expound=ɪkˈspaʊnd eye=aɪ
+ear=ɪr eat=it eaten=ˈitən eerie=ˈɪri effect=ɪˈfɛkt ember=ˈɛmbər employed=ɪmˈplɔɪd end=ɛnd
+endear=ɪnˈdɪr enough=ɪˈnʌf erred=ɜrd esteem=ɪˈstim eton=ˈitən eve=iv expect=ɪkˈspɛkt
+explain=ɪkˈspleɪn explode=ɪkˈsploʊd expound=ɪkˈspaʊnd eye=aɪ
 
-face=feɪs fact=fækt fail=feɪl fair=fɛr far=fɑr farm=fɑrm fast=fɑst feel=fil feet=fit fell=fɛl
-fill=fɪl fine=faɪn flame=fleɪm flash=flæʃ flatter=ˈflætər flecked=flɛkt flicker=ˈflɪkər flight=flaɪt
-floor=flɔr flown=floʊn fly=flaɪ flying=ˈflaɪɪŋ folk=foʊk folks=foʊks forgot=fərˈgɒt fort=fɔrt
-found=faʊnd frank=fræŋk frayed=freɪd fret=frɛt friend=frɛnd frill=frɪl frost=frɒst froze=froʊz
-frump=frʌmp fume=fjum fuss=fʌs
+face=feɪs fact=fækt fail=feɪl fair=fɛr far=fɑr farm=fɑrm fast=fɑst fault=fɔlt feel=fil feet=fit
+fell=fɛl fill=fɪl fine=faɪn flame=fleɪm flash=flæʃ flatter=ˈflætər flecked=flɛkt flew=flu
+flicker=ˈflɪkər flight=flaɪt floor=flɔr flown=floʊn flue=flu fly=flaɪ flying=ˈflaɪɪŋ folk=foʊk
+folks=foʊks food=fud forgot=fərˈgɒt fort=fɔrt found=faʊnd four=fɔr frank=fræŋk frayed=freɪd
+fret=frɛt friend=frɛnd frill=frɪl frost=frɒst froze=froʊz frump=frʌmp fume=fjum fur=fɜr fuss=fʌs
 
 gain=geɪn gale=geɪl gin=dʒɪn glad=glæd gladder=ˈglædər glitter=ˈglɪtər gloss=glɒs glossed=glɒst
 glove=glʌv glow=gloʊ go=goʊ goes=goʊz gold=goʊld gone=gɒn grace=greɪs grand=grænd grape=greɪp
@@ -44,79 +47,83 @@ groom=grum ground=graʊnd growing=ˈgroʊɪŋ grown=groʊn grub=grʌb gruff=grʌ
 guessed=gɛst gust=gʌst
 
 had=hæd hail=heɪl hand=hænd hay=heɪ hear=hɪr heard=hɜrd hearse=hɜrs heart=hɑrt hello=həˈloʊ here=hɪr
-hide=haɪd hill=hɪl hit=hɪt hoarse=hɔrs hoax=hoʊks hole=hoʊl hoops=hups hooray=həˈreɪ hop=hɒp
-horse=hɔrs hot=hɒt humble=ˈhʌmbəl hung=hʌŋ
+hide=haɪd high=haɪ hill=hɪl hit=hɪt hoarse=hɔrs hoax=hoʊks hole=hoʊl hoops=hups hooray=həˈreɪ
+hop=hɒp horse=hɔrs hot=hɒt humble=ˈhʌmbəl hung=hʌŋ
 
 i=aɪ ice=aɪs ignore=ɪgˈnɔr ill=ɪl immense=ɪˈmɛns impressed=ɪmˈprɛst improved=ɪmˈpruvd in=ɪn
-inch=ɪntʃ inhale=ɪnˈheɪl ink=ɪŋk inside=ɪnˈsaɪd install=ɪnˈstɔl intact=ɪnˈtækt invest=ɪnˈvɛst
+inch=ɪntʃ inhale=ɪnˈheɪl ink=ɪŋk inside=ɪnˈsaɪd install=ɪnˈstɔl intact=ɪnˈtækt invest=ɪnˈvɛst it=ɪt
 itch=ɪtʃ
 
-jill=dʒɪl job=dʒɒb joint=dʒɔɪnt jump=dʒʌmp
+jest=dʒɛst jill=dʒɪl job=dʒɒb joint=dʒɔɪnt jump=dʒʌmp
 
 keeping=ˈkipɪŋ key=ki kill=kɪl knack=næk knees=niz knew=nju knot=nɒt know=noʊ knowing=ˈnoʊɪŋ
 known=noʊn knows=noʊz
 
-ladder=ˈlædər lame=leɪm last=lɑst latter=ˈlætər leak=lik lean=lin learn=lɜrn leave=liv left=lɛft
-less=lɛs lice=laɪs lie=laɪ lies=laɪz line=laɪn liquor=ˈlɪkər list=lɪst lit=lɪt litter=ˈlɪtər
-load=loʊd loan=loʊn lock=lɒk lonely=ˈloʊnli long=lɒŋ look=lʊk loom=lum lord=lɔrd lost=lɒst loud=laʊd
-love=lʌv low=loʊ luck=lʌk lumber=ˈlʌmbər lump=lʌmp lying=ˈlaɪɪŋ
+ladder=ˈlædər lame=leɪm last=lɑst late=leɪt latter=ˈlætər laws=lɔz lay=leɪ leak=lik lean=lin
+learn=lɜrn leave=liv left=lɛft lent=lɛnt less=lɛs lewd=lud lice=laɪs lie=laɪ lies=laɪz line=laɪn
+liquor=ˈlɪkər list=lɪst lit=lɪt litter=ˈlɪtər load=loʊd loan=loʊn lock=lɒk lonely=ˈloʊnli long=lɒŋ
+look=lʊk loom=lum lord=lɔrd lost=lɒst loud=laʊd lout=laʊt love=lʌv low=loʊ luck=lʌk lullaby=ˈlʌləbaɪ
+lumber=ˈlʌmbər lump=lʌmp lying=ˈlaɪɪŋ
 
-mackintosh=ˈmækɪntɒʃ made=meɪd mane=meɪn mark=mɑrk marquee=mɑrˈki mash=mæʃ matinee=ˈmætɪneɪ maul=mɔl
-may=meɪ me=mi mean=min meant=mɛnt meat=mit mend=mɛnd mention=ˈmɛnʃən met=mɛt mice=maɪs mire=maɪr
-miss=mɪs missed=mɪst mist=mɪst mistake=mɪˈsteɪk mistaken=mɪˈsteɪkən mistook=mɪˈstʊk moon=mun
-more=mɔr motion=ˈmoʊʃən mould=moʊld moved=muvd muck=mʌk
+mackintosh=ˈmækɪntɒʃ made=meɪd mane=meɪn mark=mɑrk market=ˈmɑrkɪt marquee=mɑrˈki mash=mæʃ
+matinee=ˈmætɪneɪ maul=mɔl may=meɪ me=mi mean=min meant=mɛnt meat=mit mend=mɛnd mention=ˈmɛnʃən
+met=mɛt mice=maɪs mine=maɪn mire=maɪr miss=mɪs missed=mɪst mist=mɪst mistake=mɪˈsteɪk
+mistaken=mɪˈsteɪkən mistook=mɪˈstʊk mood=mud moon=mun more=mɔr motion=ˈmoʊʃən mould=moʊld moved=muvd
+muck=mʌk
 
 nag=næg name=neɪm nap=næp nay=neɪ neglect=nɪˈglɛkt never=ˈnɛvər new=nju news=njuz nice=naɪs
-night=naɪt nine=naɪn nip=nɪp no=noʊ nonstop=nɒnˈstɒp nose=noʊz not=nɒt notes=noʊts now=naʊ
-number=ˈnʌmbər
+night=naɪt nine=naɪn nip=nɪp no=noʊ none=nʌn nonstop=nɒnˈstɒp nose=noʊz not=nɒt notes=noʊts
+november=noʊˈvɛmbər now=naʊ number=ˈnʌmbər nun=nʌn
 
 oak=oʊk oats=oʊts occurred=əˈkɜrd ocean=ˈoʊʃən off=ɒf oil=ɔɪl old=oʊld on=ɒn only=ˈoʊnli oops=ups
 ooze=uz origin=ˈɒrɪdʒɪn ouch=aʊtʃ ought=ɔt out=aʊt outsider=aʊtˈsaɪdər over=ˈoʊvər ow=aʊ owing=ˈoʊɪŋ
 own=oʊn
 
-packed=pækt page=peɪdʒ pain=peɪn panache=pəˈnæʃ pecked=pɛkt peeking=ˈpikɪŋ peer=pɪr pence=pɛns
-penned=pɛnd pension=ˈpɛnʃən perceive=pərˈsiv perfume=pərˈfjum persuade=pərˈsweɪd
+packed=pækt page=peɪdʒ pain=peɪn paint=peɪnt panache=pəˈnæʃ park=pɑrk pecked=pɛkt peeking=ˈpikɪŋ
+peer=pɪr pence=pɛns penned=pɛnd pension=ˈpɛnʃən perceive=pərˈsiv perfume=pərˈfjum persuade=pərˈsweɪd
 petticoats=ˈpɛtikoʊts pick=pɪk pie=paɪ pinch=pɪntʃ pine=paɪn pipe=paɪp place=pleɪs plain=pleɪn
 plan=plæn plate=pleɪt please=pliz plot=plɒt plump=plʌmp point=pɔɪnt poke=poʊk polite=pəˈlaɪt
 pond=pɒnd pooh=pu port=pɔrt pose=poʊz pot=pɒt potty=ˈpɒti pound=paʊnd pout=paʊt prattle=ˈprætəl
-pray=preɪ pressed=prɛst presume=prɪˈzum pretence=prɪˈtɛns prey=preɪ price=praɪs pride=praɪd
-prime=praɪm proof=pruf proud=praʊd pump=pʌmp
+pray=preɪ prefer=prɪˈfɜr pressed=prɛst presume=prɪˈzum pretence=prɪˈtɛns prey=preɪ price=praɪs
+pride=praɪd prime=praɪm proof=pruf proud=praʊd public=ˈpʌblɪk pump=pʌmp pyre=paɪr
 
 quick=kwɪk quicker=ˈkwɪkər quit=kwɪt
 
 rag=ræg rage=reɪdʒ rain=reɪn rank=ræŋk rate=reɪt rats=ræts rattle=ˈrætəl raw=rɔ reaping=ˈripɪŋ
-rear=rɪr recall=rɪˈkɔl recommend=rɛkəˈmɛnd reek=rik reflect=rɪˈflɛkt rehearse=rɪˈhɜrs relax=rɪˈlæks
-rely=rɪˈlaɪ remain=rɪˈmeɪn renown=rɪˈnaʊn replies=rɪˈplaɪz repose=rɪˈpoʊz respect=rɪˈspɛkt
-respond=rɪˈspɒnd rest=rɛst rhyme=raɪm rich=rɪtʃ right=raɪt ring=rɪŋ rip=rɪp ripe=raɪp ripple=ˈrɪpəl
-rise=raɪz roach=roʊtʃ road=roʊd robust=roʊˈbʌst roll=roʊl roof=ruf room=rum rot=rɒt rough=rʌf
-round=raʊnd rover=ˈroʊvər rub=rʌb rubble=ˈrʌbəl rudder=ˈrʌdər rug=rʌg rum=rʌm rumble=ˈrʌmbəl
-rump=rʌmp rung=rʌŋ rust=rʌst
+rear=rɪr reassured=riəˈʃʊrd recall=rɪˈkɔl recommend=rɛkəˈmɛnd reek=rik reflect=rɪˈflɛkt
+rehearse=rɪˈhɜrs relate=rɪˈleɪt relax=rɪˈlæks relent=rɪˈlɛnt rely=rɪˈlaɪ remain=rɪˈmeɪn
+remember=rɪˈmɛmbər renown=rɪˈnaʊn replies=rɪˈplaɪz repose=rɪˈpoʊz respect=rɪˈspɛkt respond=rɪˈspɒnd
+rest=rɛst restraint=rɪˈstreɪnt rhyme=raɪm rich=rɪtʃ right=raɪt ring=rɪŋ rip=rɪp ripe=raɪp
+ripple=ˈrɪpəl rise=raɪz roach=roʊtʃ road=roʊd robust=roʊˈbʌst roll=roʊl roof=ruf room=rum rot=rɒt
+rough=rʌf round=raʊnd rover=ˈroʊvər rub=rʌb rubble=ˈrʌbəl rudder=ˈrʌdər rude=rud rug=rʌg rum=rʌm
+rumble=ˈrʌmbəl rump=rʌmp rung=rʌŋ rust=rʌst
 
-said=sɛd same=seɪm saw=sɔ say=seɪ scare=skɛr scoff=skɒf scold=skoʊld score=skɔr sea=si seat=sit
-see=si seek=sik seeking=ˈsikɪŋ seem=sim seen=sin sense=sɛns severe=sɪˈvɪr shampoo=ʃæmˈpu shape=ʃeɪp
-shock=ʃɒk shoe=ʃu shoo=ʃu shudder=ˈʃʌdər shy=ʃaɪ side=saɪd sighed=saɪd sight=saɪt sign=saɪn sip=sɪp
-sitter=ˈsɪtər skill=skɪl sky=skaɪ sleek=slik slumber=ˈslʌmbər small=smɔl smart=smɑrt smash=smæʃ
-smile=smaɪl snack=snæk snag=snæg snap=snæp sneeze=sniz snip=snɪp snob=snɒb snug=snʌg so=soʊ soar=sɔr
-sold=soʊld some=sʌm soon=sun sore=sɔr soul=soʊl sound=saʊnd source=sɔrs space=speɪs spain=speɪn
-speak=spik speaking=ˈspikɪŋ spider=ˈspaɪdər spine=spaɪn splice=splaɪs split=splɪt spoil=spɔɪl
-spoke=spoʊk spot=spɒt spotty=ˈspɒti spout=spaʊt spy=spaɪ square=skwɛr squeak=skwik squeal=skwil
-squeeze=skwiz squire=skwaɪr squirm=skwɜrm stacks=stæks stain=steɪn stale=steɪl stall=stɔl star=stɑr
+said=sɛd salt=sɔlt same=seɪm saw=sɔ say=seɪ scare=skɛr scoff=skɒf scold=skoʊld scoop=skup score=skɔr
+scream=skrim sea=si seat=sit secured=sɪˈkjʊrd see=si seek=sik seeking=ˈsikɪŋ seem=sim seen=sin
+sense=sɛns severe=sɪˈvɪr shampoo=ʃæmˈpu shape=ʃeɪp shine=ʃaɪn shock=ʃɒk shoe=ʃu shoo=ʃu
+shudder=ˈʃʌdər shy=ʃaɪ side=saɪd sighed=saɪd sight=saɪt sign=saɪn sip=sɪp sir=sɜr sitter=ˈsɪtər
+skill=skɪl sky=skaɪ sleek=slik slumber=ˈslʌmbər small=smɔl smart=smɑrt smash=smæʃ smile=smaɪl
+snack=snæk snag=snæg snap=snæp sneeze=sniz snip=snɪp snob=snɒb snug=snʌg so=soʊ soar=sɔr sold=soʊld
+some=sʌm soon=sun sore=sɔr soul=soʊl sound=saʊnd source=sɔrs space=speɪs spain=speɪn speak=spik
+speaking=ˈspikɪŋ spider=ˈspaɪdər spine=spaɪn splice=splaɪs split=splɪt spoil=spɔɪl spoke=spoʊk
+spot=spɒt spotty=ˈspɒti spout=spaʊt spy=spaɪ square=skwɛr squeak=skwik squeal=skwil squeeze=skwiz
+squire=skwaɪr squirm=skwɜrm stacks=stæks stain=steɪn stale=steɪl stall=stɔl star=stɑr
 staring=ˈstɛrɪŋ start=stɑrt steam=stim stern=stɜrn still=stɪl stilt=stɪlt stop=stɒp store=stɔr
 storm=stɔrm stowaway=ˈstoʊəweɪ strap=stræp straw=strɔ street=strit stride=straɪd stripe=straɪp
-strong=strɒŋ strung=strʌŋ stuff=stʌf stumble=ˈstʌmbəl stun=stʌn style=staɪl suede=sweɪd sun=sʌn
-support=səˈpɔrt suspect=səˈspɛkt suspense=səˈspɛns suspension=səˈspɛnʃən sustain=səˈsteɪn
-swarm=swɔrm sweat=swɛt sweater=ˈswɛtər sweep=swip swill=swɪl swing=swɪŋ sworn=swɔrn
+strong=strɒŋ strung=strʌŋ stuff=stʌf stumble=ˈstʌmbəl stun=stʌn style=staɪl suede=sweɪd
+suggest=səˈdʒɛst sun=sʌn support=səˈpɔrt suspect=səˈspɛkt suspense=səˈspɛns suspension=səˈspɛnʃən
+sustain=səˈsteɪn swarm=swɔrm sweat=swɛt sweater=ˈswɛtər sweep=swip swill=swɪl swing=swɪŋ sworn=swɔrn
 
 tacked=tækt tail=teɪl taken=ˈteɪkən tale=teɪl tank=tæŋk tar=tɑr tearing=ˈtɛrɪŋ tease=tiz teeth=tiθ
 tell=tɛl ten=tɛn tense=tɛns term=tɜrm there=ðɛr thing=θɪŋ think=θɪŋk third=θɜrd this=ðɪs thought=θɔt
 thread=θrɛd thrill=θrɪl throne=θroʊn thrown=θroʊn tight=taɪt tilt=tɪlt tin=tɪn tipple=ˈtɪpəl
 tired=taɪrd toil=tɔɪl told=toʊld ton=tʌn tone=toʊn tonight=təˈnaɪt too=tu tore=tɔr tosh=tɒʃ
 tough=tʌf tow=toʊ towed=toʊd track=træk trap=træp treat=trit tried=traɪd trip=trɪp tripe=traɪp
-triple=ˈtrɪpəl troops=trups trot=trɒt trouble=ˈtrʌbəl true=tru trunk=trʌŋk trust=trʌst try=traɪ
-tumble=ˈtʌmbəl turn=tɜrn twinkle=ˈtwɪŋkəl twitch=twɪtʃ two=tu type=taɪp
+triple=ˈtrɪpəl troop=trup troops=trups trot=trɒt trouble=ˈtrʌbəl true=tru trunk=trʌŋk trust=trʌst
+try=traɪ tumble=ˈtʌmbəl turn=tɜrn twinkle=ˈtwɪŋkəl twitch=twɪtʃ two=tu type=taɪp
 
-udder=ˈʌdər ugh=ʌg unbeaten=ʌnˈbitən underneath=ʌndərˈniθ understand=ʌndərˈstænd undressed=ʌnˈdrɛst
-unless=ənˈlɛs unmoved=ʌnˈmuvd
+udder=ˈʌdər ugh=ʌg unbeaten=ʌnˈbitən undermine=ʌndərˈmaɪn underneath=ʌndərˈniθ
+understand=ʌndərˈstænd undressed=ʌnˈdrɛst unless=ənˈlɛs unmoved=ʌnˈmuvd
 
 vain=veɪn veer=vɪr verse=vɜrs vest=vɛst views=vjuz void=vɔɪd vouch=vaʊtʃ
 

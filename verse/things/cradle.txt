@@ -1,0 +1,18 @@
+thing      cradle
+level      wall
+was        stood rocking by itself
+
+call       Dear cradle, won't you sing a lullaby?
+missing    Bye.
+hope       So hushed! They've got it off without a cry.
+mistake    the cradle's keeping mum
+
+call       What happened, dear? Did someone's heart relent?
+missing    Lent.
+hope       I hear the wall. I wonder what it meant.
+mistake    the cradle's deep in thought
+
+call       What news? This hush is hardly to be borne.
+missing    Born.
+hope       I think I heard a cry, across the corn.
+mistake    the cradle's back at work
