@@ -21,6 +21,13 @@ fn turned(night: Night, points: Int) -> Direction {
   Direction.all[(Int(bearing) + points).floor_mod(compass_points)]
 }
 
+// She carries on round from where she is, so what she was too shy to ask comes last.
+fn her_choice(night: Night) -> Direction? {
+  last = night.faced.last().map(direction => Int(direction)) else -1
+  choices = night.unasked().filter(direction => not night.is_shy_of(direction))
+  choices.first_where(direction => Int(direction) > last) else choices.first()
+}
+
 // Whether this is the word that a blank has stood for tonight.
 fn is_missing(word: Str, night: Night) -> Bool {
   night.script.lines.any(line => {
@@ -30,9 +37,7 @@ fn is_missing(word: Str, night: Night) -> Bool {
 
 pub fn parse(line: Str, night: Night) -> Command {
   if line.is_blank() {
-    next =
-      night.unasked().first_where(direction => not night.is_shy_of(direction)) else return :dawn
-    return :face(next)
+    return if her_choice(night) is some(next) { :face(next) } else { :dawn }
   }
 
   if line.trim() == "?" { return :help }

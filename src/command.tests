@@ -23,6 +23,12 @@ test "turns go from the last compass point that she faced" {
   expect parse("again", night) == :face(:up)
 }
 
+test "an empty line carries on from the last thing that she faced" {
+  var night = Night(1)
+  for direction in [Direction.down, :down, :west] { night.face(direction) }
+  expect parse("", night) == :face(:northwest)
+}
+
 test "an empty line takes her round the whole barn, and then to dawn" (seed: Int) {
   var night = Night(seed)
   for _ in Direction.all {

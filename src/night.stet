@@ -8,7 +8,7 @@ import ./stock { Pair }
 // The barn itself is all around her, and answers from the middle distance.
 const barn_distance: Distance = 5
 
-// With this many other mistakes in her head, she starts to explain one by another.
+// With this many mistakes about other things in her head, she starts to explain one by another.
 const mistakes_to_tangle = 6
 
 // A March night runs from eight to six, and each turn takes a quarter of an hour.
@@ -65,7 +65,7 @@ pub fn Night.face(edit self, direction: Direction) {
 // silence.
 fn Night.visit(edit self, spot: Spot) {
   var slots = slots_for(spot)
-  memory = if spot.distance <= barn_distance { "near" } else { "far" }
+  memory = memory_rule(spot.distance)
   var rumours = @mistakes.map(mistake => mistake.clause)
   if rumours.is_empty() or spot.is_gone {
     @compose(memory, slots)
@@ -82,11 +82,18 @@ fn Night.visit(edit self, spot: Spot) {
     return
   }
 
-  rumours.retain(other => other != rumour)
+  subject = @mistakes.first_where(mistake => mistake.clause == rumour)?.about
+  rumours = @mistakes.filter(mistake => mistake.about != subject).map(mistake => mistake.clause)
   is_tangled = rumours.size >= mistakes_to_tangle and @rng.chance(0.5)
   if is_tangled { slots["other"] = @composer.pick(rumours) }
   @compose(if is_tangled { "tangle" } else { "news" }, slots)
   @question_twice(spot)
+}
+
+table memory_rule(distance: Distance) -> Str {
+  1..=2  => "near"
+  9..=10 => "far"
+  else   => "memory"
 }
 
 fn Night.revisit(edit self, spot: Spot, mistake: Str) {

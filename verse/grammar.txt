@@ -21,12 +21,12 @@ waking
 
 # She turns to a thing, and remembers it.
 near
-  {memory}
   {Where}, the {name}, close at hand, / {Was}{and}
+  {Where}, the {name}, very nigh, / {Was}. I'll only sigh.
 
 far
-  {memory}
   {Where}, the {name}, far away, / {Was}{ay}
+  {Where}, the {name}, at the back, / {Was}. My nose may crack.
 
 memory
   {Where}, the {name}, I recall, / {Was}{all}
@@ -41,7 +41,7 @@ and
   , I understand.
 
 ay
-  . I'll have to bray.
+  . I hum that way.
   , the livelong day.
 
 all
@@ -128,7 +128,7 @@ dawn
 
 map-gone
   {Where}, a yard or two of air. / {Mistake}. I've marked it there.
-  {Where}, I've drawn a dotted line. / {Mistake}, and doing fine.
+  {Where}, I've drawn a dotted line. / {Mistake}, so that's all fine.
   {Where}, I've left a little space. / {Mistake}. I'll keep the place.
   {Where}, my voice did not come back. / {Mistake}. I'm keeping track.
   {Where}, I only heard the wall. / {Mistake}, dear, that is all.

@@ -12,17 +12,17 @@ awake=əˈweɪk away=əˈweɪ axe=æks
 back=bæk bait=beɪt bake=beɪk bats=bæts befell=bɪˈfɛl before=bɪˈfɔr begin=bɪˈgɪn believe=bɪˈliv
 bell=bɛl bend=bɛnd benign=bɪˈnaɪn best=bɛst bestow=bɪˈstoʊ bestowed=bɪˈstoʊd better=ˈbɛtər
 beyond=biˈjɒnd big=bɪg bird=bɜrd bit=bɪt blame=bleɪm blast=blɑst bliss=blɪs bloom=blum bored=bɔrd
-born=bɔrn borne=bɔrn bow=baʊ brag=bræg brain=breɪn brake=breɪk bravo=brɑˈvoʊ bray=breɪ bright=braɪt
-broom=brum built=bɪlt bulletin=ˈbʊlətɪn bunk=bʌŋk bye=baɪ
+born=bɔrn borne=bɔrn bow=baʊ brag=bræg brain=breɪn brake=breɪk bravo=brɑˈvoʊ bright=braɪt broom=brum
+built=bɪlt bulletin=ˈbʊlətɪn bunk=bʌŋk bye=baɪ
 
 call=kɔl can=kæn care=kɛr career=kəˈrɪr cats=kæts cattle=ˈkætəl cause=kɔz celebrate=ˈsɛlɪbreɪt
 champagne=ʃæmˈpeɪn chap=tʃæp charm=tʃɑrm chart=tʃɑrt chatter=ˈtʃætər cheery=ˈtʃɪri cheese=tʃiz
 chic=ʃik choir=kwaɪr cider=ˈsaɪdər cinch=sɪntʃ claws=klɔz clean=klin cleft=klɛft clever=ˈklɛvər
 clock=klɒk cloud=klaʊd clover=ˈkloʊvər club=klʌb coach=koʊtʃ cobweb=ˈkɒbwɛb cold=koʊld come=kʌm
 commence=kəˈmɛns conclude=kənˈklud condense=kənˈdɛns consent=kənˈsɛnt consoled=kənˈsoʊld
-control=kənˈtroʊl coop=kup corn=kɔrn correct=kəˈrɛkt cough=kɒf course=kɔrs creak=krik cream=krim
-creek=krik creeping=ˈkripɪŋ crest=krɛst crinkle=ˈkrɪŋkəl cross=krɒs crouch=kraʊtʃ crude=krud
-crumble=ˈkrʌmbəl cry=kraɪ curd=kɜrd cured=kjʊrd cuss=kʌs
+control=kənˈtroʊl coop=kup corn=kɔrn correct=kəˈrɛkt cough=kɒf course=kɔrs crack=kræk creak=krik
+cream=krim creek=krik creeping=ˈkripɪŋ crest=krɛst crinkle=ˈkrɪŋkəl cross=krɒs crouch=kraʊtʃ
+crude=krud crumble=ˈkrʌmbəl cry=kraɪ curd=kɜrd cured=kjʊrd cuss=kʌs
 
 daring=ˈdɛrɪŋ dark=dɑrk dash=dæʃ date=deɪt day=deɪ dear=dɪr debate=dɪˈbeɪt debunk=diˈbʌŋk
 declare=dɪˈklɛr deep=dip defeat=dɪˈfit deft=dɛft delight=dɪˈlaɪt demean=dɪˈmin dense=dɛns
@@ -71,7 +71,7 @@ met=mɛt mice=maɪs mine=maɪn mire=maɪr miss=mɪs missed=mɪst mist=mɪst mist
 mistaken=mɪˈsteɪkən mistook=mɪˈstʊk mood=mud moon=mun more=mɔr motion=ˈmoʊʃən mould=moʊld moved=muvd
 muck=mʌk
 
-nag=næg name=neɪm nap=næp nay=neɪ neglect=nɪˈglɛkt never=ˈnɛvər new=nju news=njuz nice=naɪs
+nag=næg name=neɪm nap=næp nay=neɪ neglect=nɪˈglɛkt never=ˈnɛvər new=nju news=njuz nice=naɪs nigh=naɪ
 night=naɪt nine=naɪn nip=nɪp no=noʊ none=nʌn nonstop=nɒnˈstɒp nose=noʊz not=nɒt notes=noʊts
 november=noʊˈvɛmbər now=naʊ number=ˈnʌmbər nun=nʌn
 
@@ -101,13 +101,13 @@ rumble=ˈrʌmbəl rump=rʌmp rung=rʌŋ rust=rʌst
 said=sɛd salt=sɔlt same=seɪm saw=sɔ say=seɪ scare=skɛr scoff=skɒf scold=skoʊld scoop=skup score=skɔr
 scream=skrim sea=si seat=sit secured=sɪˈkjʊrd see=si seek=sik seeking=ˈsikɪŋ seem=sim seen=sin
 sense=sɛns severe=sɪˈvɪr shampoo=ʃæmˈpu shape=ʃeɪp shine=ʃaɪn shock=ʃɒk shoe=ʃu shoo=ʃu
-shudder=ˈʃʌdər shy=ʃaɪ side=saɪd sighed=saɪd sight=saɪt sign=saɪn sip=sɪp sir=sɜr sitter=ˈsɪtər
-skill=skɪl sky=skaɪ sleek=slik slumber=ˈslʌmbər small=smɔl smart=smɑrt smash=smæʃ smile=smaɪl
-snack=snæk snag=snæg snap=snæp sneeze=sniz snip=snɪp snob=snɒb snug=snʌg so=soʊ soar=sɔr sold=soʊld
-some=sʌm soon=sun sore=sɔr soul=soʊl sound=saʊnd source=sɔrs space=speɪs spain=speɪn speak=spik
-speaking=ˈspikɪŋ spider=ˈspaɪdər spine=spaɪn splice=splaɪs split=splɪt spoil=spɔɪl spoke=spoʊk
-spot=spɒt spotty=ˈspɒti spout=spaʊt spy=spaɪ square=skwɛr squeak=skwik squeal=skwil squeeze=skwiz
-squire=skwaɪr squirm=skwɜrm stacks=stæks stain=steɪn stale=steɪl stall=stɔl star=stɑr
+shudder=ˈʃʌdər shy=ʃaɪ side=saɪd sigh=saɪ sighed=saɪd sight=saɪt sign=saɪn sip=sɪp sir=sɜr
+sitter=ˈsɪtər skill=skɪl sky=skaɪ sleek=slik slumber=ˈslʌmbər small=smɔl smart=smɑrt smash=smæʃ
+smile=smaɪl snack=snæk snag=snæg snap=snæp sneeze=sniz snip=snɪp snob=snɒb snug=snʌg so=soʊ soar=sɔr
+sold=soʊld some=sʌm soon=sun sore=sɔr soul=soʊl sound=saʊnd source=sɔrs space=speɪs spain=speɪn
+speak=spik speaking=ˈspikɪŋ spider=ˈspaɪdər spine=spaɪn splice=splaɪs split=splɪt spoil=spɔɪl
+spoke=spoʊk spot=spɒt spotty=ˈspɒti spout=spaʊt spy=spaɪ square=skwɛr squeak=skwik squeal=skwil
+squeeze=skwiz squire=skwaɪr squirm=skwɜrm stacks=stæks stain=steɪn stale=steɪl stall=stɔl star=stɑr
 staring=ˈstɛrɪŋ start=stɑrt steam=stim stern=stɜrn still=stɪl stilt=stɪlt stop=stɒp store=stɔr
 storm=stɔrm stowaway=ˈstoʊəweɪ strap=stræp straw=strɔ street=strit stride=straɪd stripe=straɪp
 strong=strɒŋ strung=strʌŋ stuff=stʌf stumble=ˈstʌmbəl stun=stʌn style=staɪl suede=sweɪd
@@ -127,9 +127,9 @@ understand=ʌndərˈstænd undressed=ʌnˈdrɛst unless=ənˈlɛs unmoved=ʌnˈm
 
 vain=veɪn veer=vɪr verse=vɜrs vest=vɛst views=vjuz void=vɔɪd vouch=vaʊtʃ
 
-wag=wæg waken=ˈweɪkən wall=wɔl warm=wɔrm wash=wɒʃ weak=wik weary=ˈwɪri week=wik weep=wip weight=weɪt
-well=wɛl wet=wɛt wetter=ˈwɛtər wheel=wil wheeze=wiz whenever=wɛnˈɛvər whey=weɪ which=wɪtʃ while=waɪl
-whole=hoʊl why=waɪ wick=wɪk will=wɪl wing=wɪŋ wit=wɪt witch=wɪtʃ woebegone=ˈwoʊbɪgɒn word=wɜrd
-worm=wɜrm worn=wɔrn wrap=ræp wrecked=rɛkt wrinkle=ˈrɪŋkəl wrong=rɒŋ
+wag=wæg waken=ˈweɪkən wall=wɔl warm=wɔrm wash=wɒʃ way=weɪ weak=wik weary=ˈwɪri week=wik weep=wip
+weight=weɪt well=wɛl wet=wɛt wetter=ˈwɛtər wheel=wil wheeze=wiz whenever=wɛnˈɛvər whey=weɪ
+which=wɪtʃ while=waɪl whole=hoʊl why=waɪ wick=wɪk will=wɪl wing=wɪŋ wit=wɪt witch=wɪtʃ
+woebegone=ˈwoʊbɪgɒn word=wɜrd worm=wɜrm worn=wɔrn wrap=ræp wrecked=rɛkt wrinkle=ˈrɪŋkəl wrong=rɒŋ
 
 year=jɪr yes=jɛs yet=jɛt yoke=joʊk you=ju young=jʌŋ

@@ -5,16 +5,16 @@
 / book booked books boom both bought box boy boys brass brave breathe bride bring broke brooch brook
 / burrs but by cake cakes calf called calls calm came camp can't card cards cart catch caught chairs
 / cheers chef chest churn churn's claim clause clear cleared climb close cock comb comes cook cool
-/ couch could count coup court crack cracks crowd crown cruise crumb cup curl d'you damp dance dare
-/ dawn day's days de deaf did dig dims dine dines djinn does don't dotes draught draughts drawn
-/ draws dread dreamed dress drinks drip drips drive dropped due dusk each earn earned ears east
-/ eight feared feasts feat fed feed felt fetch fete few fifth fills find fir first five fixed fleet
-/ flies fling fold fond foot for fore france free french fresh friends fringe from full fun gales
-/ gate get gets gift girl give glint gnats golf gong good got grants green greens grey guest guests
-/ hair half hands hang harp has hat hats have he he's head health held hens her here's hers him hip
-/ his hold holds home hoot hope hoped hounds hour hours how how's huff hug hurt hush hushed hymn
-/ hymns i'd i'll i'm i've if is it's its jack jam jazz join joined joints joust joy jumped just keen
-/ keep keeps kept kilt kilts kind king kiss kissed knight lack lake laugh law lawns lead leaned lear
+/ couch could count coup court cracks crowd crown cruise crumb cup curl d'you damp dance dare dawn
+/ day's days de deaf did dig dims dine dines djinn does don't dotes draught draughts drawn draws
+/ dread dreamed dress drinks drip drips drive dropped due dusk each earn earned ears east eight
+/ feared feasts feat fed feed felt fetch fete few fifth fills find fir first five fixed fleet flies
+/ fling fold fond foot for fore france free french fresh friends fringe from full fun gales gate get
+/ gets gift girl give glint gnats golf gong good got grants green greens grey guest guests hair half
+/ hands hang harp has hat hats have he he's head health held hens her here's hers him hip his hold
+/ holds home hoot hope hoped hounds hour hours how how's huff hug hum hurt hush hushed hymn hymns
+/ i'd i'll i'm i've if is it's its jack jam jazz join joined joints joust joy jumped just keen keep
+/ keeps kept kilt kilts kind king kiss kissed knight lack lake laugh law lawns lead leaned lear
 / learned least leaves led leek legs let lick like liked likes lips live lives lode loft longs
 / looked lose lot loves lunch lute lutes main make makes mall map maps march marked maud means meet
 / men mere might mile milk mind minds months moths mouse much mum muse must my nail napped need
@@ -32,7 +32,7 @@
 / thin things thinks those though thoughts three thrilled through thumbs tick tied tights time tip
 / to toast toe toes toff took touched tour toured tours town tree trick trump tsar tune turns twelve
 / twins tyres up us used van vere view voice vow vows wait wake wales walk waltz want wants war was
-/ waves way we we'll we're wear wears weave wed weeps weigh weighs welsh went were west what what's
+/ waves we we'll we're wear wears weave wed weeps weigh weighs welsh went were west what what's
 / wheels when where whist who who's whom whose wife wild wind wings wise wish wished with wives won
 / won't words work world worth would write writes wrote yacht yard years you'd you'll you're you've
 / your yours zoo

@@ -2,7 +2,7 @@ thing      anvil
 level      wall
 was        sat keeping very still
 map        {Where}, a hundredweight of bell.
-map        {Mistake}, and doing well.
+map        {Mistake}, and all is well.
 
 call       Dear anvil, how's your head, now you're awake?
 complain   Ache.

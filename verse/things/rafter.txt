@@ -2,7 +2,7 @@ thing      rafter
 level      roof
 was        stretched out from wall to wall
 map        {Where}, the beam from which I've hung.
-map        {Mistake}, and feeling young.
+map        {Mistake}. Oh, to be young!
 
 call       Dear rafter, you're so young, and good as gold.
 contradict Old.

@@ -2,7 +2,7 @@ thing      rooster
 level      wall
 was        stood tuning up for dawn
 map        {Where}, a comb and one sharp eye.
-map        {Mistake}, and flying high.
+map        {Mistake}. I cannot lie.
 
 call       Dear rooster, you're the master here, you know.
 contradict No.

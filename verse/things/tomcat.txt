@@ -2,7 +2,7 @@ thing      tomcat
 level      wall
 was        lay folded on a sack
 map        {Where}, a softness, with a tail.
-map        {Mistake}, and cannot fail.
+map        {Mistake}. I'll spread the tale.
 
 call       Dear tomcat, what's that cough? Would you prefer...
 complain   Fur.
