@@ -58,10 +58,17 @@ test "a seed has to be a number" with scenarios {
 }
 
 test "dawn comes once, whether it's asked for, input ends or the hours run out" with scenarios {
-  input: Text = each("dawn\nd\n", "", "\n".repeat(11), "d\n".repeat(50))
+  endings: List<(Text, Int)> = [
+    ("dawn\nd\n", 0),
+    ("d", 1),
+    ("\n".repeat(11) + "d\n", 1),
+    ("d\n".repeat(50), 40),
+  ]
   with_barn(() => {
-    text = transcript("-q -s 1", input)
-    expect text.count("\nDawn: her map\n") == 1 and text.count("\nDown: ") <= 40
-    expect (text.lines().last() else "").starts_with("     .")
+    for (input, visits_down) in endings {
+      text = transcript("-q -s 1", input)
+      expect text.count("\nDawn: her map\n") == 1 and text.count("\nDown: ") == visits_down
+      expect (text.lines().last() else "").starts_with("     .")
+    }
   })
 }
