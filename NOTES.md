@@ -16,3 +16,20 @@
 5. A farther thing answers later, and farther across the line.
 6. A thing that has gone never answers, and I meet no blank before I've learned how echoes work.
 7. Her mistakes come back in later verses, and she only repeats mistakes that she has made.
+
+## Other rules
+- A barn has ten spots: the eight compass points, up and down. Each is a different distance away,
+  from 1 to 10 wingbeats. The thing on the floor is never one of the three that have gone.
+- An echo waits 0.2 s, plus 0.18 s for each wingbeat, even if output isn't a terminal. Only
+  `--quick` skips that.
+- The night runs from 8:00 to 6:00, at a quarter of an hour a turn, so dawn comes after 40 turns at
+  the latest. `map`, `help` and lines that she doesn't understand take no time.
+- A verse has two echoes while its thing has two left. When a thing has none, she just nods to it.
+- Once she has made a mistake, every verse repeats one. The exceptions are her first verse to a gone
+  thing, and any in which she's too shy to call it.
+- A blank has an underscore for each letter. Typing the missing word gets a quiet acknowledgement,
+  unless it's also a command, as "left" is.
+- `left` and `right` turn one compass point, from the last one that she faced.
+- An empty line goes on round to the next thing that she hasn't asked, or to dawn if there's none.
+- At dawn, what she never asked is mapped from last year's memory, even if it has gone.
+- The barn itself answers twice at dusk, and has the last word at dawn.

@@ -26,7 +26,7 @@ near
 
 far
   {Where}, the {name}, far away, / {Was}{ay}
-  {Where}, the {name}, at the back, / {Was}. My nose may crack.
+  {Where}, the {name}, at the back, / {Was}. My voice may crack.
 
 memory
   {Where}, the {name}, I recall, / {Was}{all}
