@@ -47,11 +47,21 @@ pub fn rhyme_sound(words: Lexicon, line: Str) -> Sound {
   fail Stumble.ending_has_no_sound
 }
 
-// A word doesn't rhyme with itself, unless it's the "it" after a rhyme.
+// Returns the word that takes the last beat of a line that scans. Only a weak "it" can follow it.
+fn rhyme_word(words: Lexicon, line: Str) -> Text {
+  var syllables = 0
+  for spelling in lexicon.spellings(line) {
+    syllables += words.word(spelling).syllables
+    if syllables >= syllables_per_line { return spelling }
+  }
+
+  fail Stumble.wrong_length(syllables)
+}
+
+// A word doesn't rhyme with itself.
 pub fn rhymes(words: Lexicon, first: Str, second: Str) -> Bool {
-  last_words =
-    [first, second].map(line => lexicon.spellings(line.replace(" it", "")).last() else "")
-  rhyme_sound(words, first) == rhyme_sound(words, second) and last_words[0] != last_words[1]
+  rhyme_sound(words, first) == rhyme_sound(words, second)
+    and rhyme_word(words, first) != rhyme_word(words, second)
 }
 
 // An echo is the end of the line's sound, and reaches back at least to the line's last beat.

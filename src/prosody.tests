@@ -2,8 +2,9 @@ const sample = Lexicon(
   """
     trust=trʌst rust=rʌst must=mʌst crust=krʌst correct=kəˈrɛkt wrecked=rɛkt know=noʊ no=noʊ now=naʊ
     seem=sim old=oʊld mould=moʊld slumber=ˈslʌmbər lumber=ˈlʌmbər er=ər coin=kɔɪn in=ɪn
+    it=ɪt itch=ɪtʃ twitch=twɪtʃ
     """,
-  "/ dear are you i can a the it is\n/x tractor something",
+  "/ dear are you i can a the is\n/x tractor something",
 )
 
 const call = "Dear tractor, are you something I can trust?"
@@ -34,6 +35,13 @@ test "rhyme goes by sound" {
   expect not rhymes(sample, ending("can know"), ending("can now"))
   expect not rhymes(sample, call, call)
   expect rhymes(sample, call, ending("can, dear")) fails Stumble.ending_has_no_sound
+}
+
+test "a word doesn't rhyme with itself, whatever it begins with or is followed by" {
+  expect not rhymes(sample, ending("can itch"), "Dear something, are you tractor, are you itch?")
+  expect not rhymes(sample, ending("can trust it"), ending(each("can trust It", "can trust-it")))
+  expect rhymes(sample, ending("can trust it"), ending("can rust it"))
+  expect rhymes(sample, ending("can itch"), ending("can twitch"))
 }
 
 test "an echo goes by sound, and may begin in an earlier word" {

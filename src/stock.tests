@@ -25,6 +25,15 @@ test "a false echo, a false rhyme or a limping line is refused" {
   expect parse_thing("thing tractor\nlevel wall") fails StockError.malformed("thing tractor")
 }
 
+test "a reply that ends on the call's own word is refused" {
+  hope = "To travel! Paris? Venice? What an itch!"
+  expect pair(
+    "What comes of tossing hay? A little itch?",
+    "Itch.",
+    hope,
+  ) fails StockError.false_rhyme(hope)
+}
+
 // So one thing can never use up the echoes of another.
 test "no two pairs in the stock have the same echo" {
   pairs = all_pairs()
