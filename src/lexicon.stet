@@ -5,8 +5,16 @@
 // A run of speech, with one character for each phoneme.
 pub type Sound = Text
 
+// How much stress a syllable has. `either` is for one that's stressed or not, as its line needs.
+pub type Weight = article | light | either | heavy
+
 // `stressed` counts syllables from 0. Only the words that end a line or an echo need a sound.
-pub data Word { syllables: Int, stressed: Int, sound: Sound? = none }
+pub data Word {
+  syllables: Int,
+  stressed: Int,
+  weight: Weight = :heavy,  // of the stressed syllable. Any other is light
+  sound: Sound? = none,
+}
 
 pub type Lexicon { words: Map<Text, Word> }
 
@@ -62,8 +70,9 @@ pub fn entries(text: Str) -> List<Str> {
   text.lines().filter(line => not line.is_blank() and not line.starts_with("#"))
 }
 
-// `sounds` has entries such as "trust=trʌst". Each line of `stresses` is a shape and its words.
-pub fn Lexicon.new(sounds: Str, stresses: Str) -> Lexicon {
+// `sounds` has entries such as "trust=trʌst". Each line of `stresses` is a shape and its words,
+// and each line of `weights` is a weight and its words.
+pub fn Lexicon.new(sounds: Str, stresses: Str, weights: Str) -> Lexicon {
   var lexicon = Lexicon { words: Map() }
   for line in entries(sounds) {
     for entry in line.words() {
@@ -77,7 +86,20 @@ pub fn Lexicon.new(sounds: Str, stresses: Str) -> Lexicon {
     for spelling in spellings.words() { lexicon.add(spelling, from_shape(shape)) }
   }
 
+  for line in entries(weights) {
+    (name, some(spellings)) = line.cut(' ') else fail LexiconError.bad_entry(line)
+    weight = Weight.from_name(name) else fail LexiconError.bad_entry(line)
+    for spelling in spellings.words() { lexicon.lighten(spelling, weight) }
+  }
+
   lexicon
+}
+
+fn Lexicon.lighten(edit self, spelling: Str, weight: Weight) {
+  edit word = @words.get(spelling) else fail LexiconError.unknown_word(spelling)
+  if word.syllables > 1 { fail LexiconError.bad_entry(spelling) }
+  if word.weight != :heavy { fail LexiconError.listed_twice(spelling) }
+  word.weight = weight
 }
 
 fn Lexicon.add(edit self, spelling: Str, take word: Word) {

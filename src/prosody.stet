@@ -4,9 +4,6 @@ import ./lexicon { Lexicon, Sound }
 
 const syllables_per_line = 10
 
-// These can't carry a beat. Any other word of one syllable can go on or off it.
-const weak_words: List<Text> = ["a", "an", "the"]
-
 pub type Stumble = wrong_length(Int) | off_the_beat(Text) | ending_has_no_sound
 
 // Returns the number of syllables, or fails if the line doesn't scan. It allows the two usual
@@ -20,7 +17,7 @@ pub fn scan(words: Lexicon, line: Str) -> Int {
     fits = if word.syllables > 1 {
       is_on_beat or stress_at == 0
     } else {
-      not (is_on_beat and weak_words.has(spelling))
+      not (is_on_beat and word.weight == :article)
     }
 
     if not fits { fail Stumble.off_the_beat(spelling) }

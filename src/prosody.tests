@@ -5,6 +5,7 @@ const sample = Lexicon(
     it=ɪt itch=ɪtʃ twitch=twɪtʃ
     """,
   "/ dear are you i can a the is\n/x tractor something",
+  "article a the\nlight are can i in is it must you\neither dear no now",
 )
 
 const call = "Dear tractor, are you something I can trust?"

@@ -5,12 +5,13 @@ import ./prosody
 
 const sounds_file: Str = embed "../verse/sounds.txt"
 const stresses_file: Str = embed "../verse/stresses.txt"
+const weights_file: Str = embed "../verse/weights.txt"
 const dusk_file: Str = embed "../verse/dusk.txt"
 const gossip_file: Str = embed "../verse/gossip.txt"
 const dawn_file: Str = embed "../verse/dawn.txt"
 const thing_files: [(Str, Str)] = embed "../verse/things/"
 
-pub const words = Lexicon(sounds_file, stresses_file)
+pub const words = Lexicon(sounds_file, stresses_file, weights_file)
 pub const dusk: List<Pair> = paragraphs(dusk_file).map(parse_pair)
 pub const gossip: List<Pair> = paragraphs(gossip_file).map(parse_pair)
 pub const dawn: List<Pair> = paragraphs(dawn_file).map(parse_pair)

@@ -18,7 +18,7 @@
 / learned least leaves led leek legs let lick like liked likes lips live lives lode loft longs
 / looked lose lot loves lunch lute lutes main make makes mall map maps march marked maud means meet
 / men mere might mile milk mind minds months moths mouse much mum muse must my nail napped need
-/ needs neigh next niece north note nude oaks odd of oh oils once one or our ouse owl owl's owns
+/ needs neigh next niece nor north note nude oaks odd of oh oils once one or our ouse owl owl's owns
 / paints pairs pane pass past pays peck peg pier pines pink pipes plans play plays plead points poor
 / popped posh post prank pranks prays press prince punt pups put quay queen quite quotes race rare
 / reach read real reign rents rhymes ride rides ritz roam roar role rooks rooms rose row ruff rugs
@@ -28,7 +28,7 @@
 / slept slim smell smooth socks soft song songs sort sounds soup soups south spa spin splits spread
 / spring stacked stage stairs staked stand stay steed stood straight stream stretch stretched
 / strolled struck such sums sure swayed sweet tact take takes tales talk tamed tames tan tarts
-/ taught tea tents than thank that that's the them then there's these they they'll they're they've
+/ taught tea tents than thank that that's the their them then there's these they they'll they're they've
 / thin things thinks those though thoughts three thrilled through thumbs tick tied tights time tip
 / to toast toe toes toff took touched tour toured tours town tree trick trump tsar tune turns twelve
 / twins tyres up us used van vere view voice vow vows wait wake wales walk waltz want wants war was
