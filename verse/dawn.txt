@@ -8,7 +8,7 @@ call       What now, old barn, when I am all undressed?
 confess    Rest.
 hope       That is my map, and I have done my best.
 
-call       What am I to you, barn? Do I endear?
+call       What am I, barn, to you? Do I endear?
 confess    Dear.
 hope       And that's my map, to last me for a year.
 

@@ -6,7 +6,7 @@ hope       You called? For me? You have a heart of gold.
 
 call       What have you kept for me, throughout my slumber?
 confess    Lumber.
-hope       A number of nice things! Oh, any number.
+hope       A number of delights! Oh, any number.
 
 call       What's new, dear barn? Come, tell me, what's the rage?
 complain   Age.

@@ -14,7 +14,7 @@ hope       Not write? No, no, I'll tell them all tonight.
 
 call       {Mistake}! Are you not glad?
 complain   Not glad.
-hope       Not glad, but thrilled! The best news you have had.
+hope       Not glad, but thrilled! The finest news you've had.
 
 call       {Mistake}; on that, rely.
 contradict Lie.
@@ -24,7 +24,7 @@ call       {Mistake}, or so I've heard.
 contradict Erred.
 hope       You heard it too! And from a little bird?
 
-call       {Mistake}, as I found out.
+call       {Mistake}, I've just found out.
 contradict Doubt.
 hope       No doubt! It's all that people talk about.
 

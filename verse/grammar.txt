@@ -65,13 +65,13 @@ art
   , and looked so smart.
 
 ight
-  , on my last flight.
+  , a noble sight.
   . I'll be polite.
   , by day and night.
 
 eve
   , one autumn eve.
-  , when I took leave.
+  , and watched me leave.
 
 # She turns to a thing, with her head full of another.
 news
@@ -102,7 +102,7 @@ again
 spent
   The {name} and myself have said our say. / {Mistake}. Hip hip hooray!
   I've asked the {name} all a lady can. / {Mistake}. It's on my plan.
-  I pass the {name}, nodding, as friends do. / {Mistake}. That's nothing new.
+  I pass the {name} with a how-d'you-do. / {Mistake}. That's nothing new.
 
 # She faces a thing that has gone, before she has heard enough to bear it.
 shy
@@ -136,11 +136,11 @@ map-gone
 map-unasked
   {Where}, the {name}, I presume. / I never asked, but I have left it room.
   {Where}, the {name}, as before. / I took it all on trust, and asked no more.
-  {Where}, the {name}, from last year. / I've copied it, and hope that it's still here.
+  {Where}, the {name}, like last year. / I've copied it, and hope it's really here.
   {Where}, the {name}, at a guess, / And, if I'd asked, it would have told me yes.
-  {Where}, the {name}, I dare say. / It's not the sort of thing that goes away.
+  {Where}, the {name}, I should say. / It's not the sort of thing that goes away.
   {Where}, the {name}, so I think. / I've done that bit in pencil, not in ink.
   {Where}, the {name}, like as not. / I meant to call, but, really, I forgot.
   {Where}, the {name}, I expect. / I'll send a card, to pardon my neglect.
   {Where}, the {name}, in the dark. / I've put a very tiny question mark.
-  {Where}, the {name}, safe and sound. / At least, it was, the last time I came round.
+  {Where}, the {name}, safe and sound. / At least, it was, when last I fluttered round.

@@ -10,7 +10,7 @@ arose=əˈroʊz ash=æʃ aspire=əˈspaɪr assault=əˈsɔlt attired=əˈtaɪrd 
 awake=əˈweɪk away=əˈweɪ axe=æks
 
 back=bæk bait=beɪt bake=beɪk bats=bæts befell=bɪˈfɛl before=bɪˈfɔr begin=bɪˈgɪn believe=bɪˈliv
-bell=bɛl bend=bɛnd benign=bɪˈnaɪn best=bɛst bestow=bɪˈstoʊ bestowed=bɪˈstoʊd better=ˈbɛtər
+bell=bɛl bend=bɛnd beneath=bɪˈniθ benign=bɪˈnaɪn best=bɛst bestow=bɪˈstoʊ bestowed=bɪˈstoʊd better=ˈbɛtər
 beyond=biˈjɒnd big=bɪg bird=bɜrd bit=bɪt blame=bleɪm blast=blɑst bliss=blɪs bloom=blum bored=bɔrd
 born=bɔrn borne=bɔrn bow=baʊ brag=bræg brain=breɪn brake=breɪk bravo=brɑˈvoʊ bright=braɪt broom=brum
 built=bɪlt bulletin=ˈbʊlətɪn bunk=bʌŋk bye=baɪ
@@ -36,7 +36,7 @@ explain=ɪkˈspleɪn explode=ɪkˈsploʊd expound=ɪkˈspaʊnd eye=aɪ
 
 face=feɪs fact=fækt fail=feɪl fair=fɛr far=fɑr farm=fɑrm fast=fɑst fault=fɔlt feel=fil feet=fit
 fell=fɛl fill=fɪl fine=faɪn flame=fleɪm flash=flæʃ flatter=ˈflætər flecked=flɛkt flew=flu
-flicker=ˈflɪkər flight=flaɪt floor=flɔr flown=floʊn flue=flu fly=flaɪ flying=ˈflaɪɪŋ folk=foʊk
+flicker=ˈflɪkər flight=flaɪt flit=flɪt floor=flɔr flown=floʊn flue=flu fly=flaɪ flying=ˈflaɪɪŋ folk=foʊk
 folks=foʊks food=fud forgot=fərˈgɒt fort=fɔrt found=faʊnd four=fɔr frank=fræŋk frayed=freɪd
 fret=frɛt friend=frɛnd frill=frɪl frost=frɒst froze=froʊz frump=frʌmp fume=fjum fur=fɜr fuss=fʌs
 
@@ -122,7 +122,7 @@ tough=tʌf tow=toʊ towed=toʊd track=træk trap=træp treat=trit tried=traɪd t
 triple=ˈtrɪpəl troop=trup troops=trups trot=trɒt trouble=ˈtrʌbəl true=tru trunk=trʌŋk trust=trʌst
 try=traɪ tumble=ˈtʌmbəl turn=tɜrn twinkle=ˈtwɪŋkəl twitch=twɪtʃ two=tu type=taɪp
 
-udder=ˈʌdər ugh=ʌg unbeaten=ʌnˈbitən undermine=ʌndərˈmaɪn underneath=ʌndərˈniθ
+udder=ˈʌdər ugh=ʌg unbeaten=ʌnˈbitən undermine=ʌndərˈmaɪn
 understand=ʌndərˈstænd undressed=ʌnˈdrɛst unless=ənˈlɛs unmoved=ʌnˈmuvd
 
 vain=veɪn veer=vɪr verse=vɜrs vest=vɛst views=vjuz void=vɔɪd vouch=vaʊtʃ

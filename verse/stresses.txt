@@ -24,7 +24,7 @@
 / reach read real reign rents rhymes ride rides ritz roam roar role rooks rooms rose row ruff rugs
 / run rungs runs sack sacked sacks safe sage sail sailed saint sang sat save says scent school seams
 / seas seized self send sent serves set shade shake shakes shall shares sharp shave she she's ships
-/ shirts shoes shop shops short should show shut sides silk sing sings skipped slang slates sleeves
+/ shirts shoes shop shops short should show shown shut sides silk sing sings skipped slang slates sleeves
 / slept slim smell smooth socks soft song songs sort sounds soup soups south spa spin splits spread
 / spring stacked stage stairs staked stand stay steed stood straight stream stretch stretched
 / strolled struck such sums sure swayed sweet tact take takes tales talk tamed tames tan tarts
@@ -32,7 +32,7 @@
 / thin things thinks those though thoughts three thrilled through thumbs tick tied tights time tip
 / to toast toe toes toff took touched tour toured tours town tree trick trump tsar tune turns twelve
 / twins tyres up us used van vere view voice vow vows wait wake wales walk waltz want wants war was
-/ waves we we'll we're wear wears weave wed weeps weigh weighs welsh went were west what what's
+/ watched waves we we'll we're wear wears weave wed weeps weigh weighs welsh went were west what what's
 / wheels when where whist who who's whom whose wife wild wind wings wise wish wished with wives won
 / won't words work world worth would write writes wrote yacht yard years you'd you'll you're you've
 / your yours zoo
@@ -42,10 +42,10 @@
 /x bookworm breathing brewing brilliant bringing bucket bucket's business buying callers camping
 /x cannot carriage carry catching chatted cheerful choices christmas chutney cobweb's coffee combing
 /x coming common copied costly cottage counting country courting cousin cover cradle cradle's
-/x curving daisies dancing dandy daughter dearie details didn't dinner dinners doesn't doing dotted
+/x curving daisies dancing dandy daughter dearie details didn't digging dinner dinners doesn't doing dotted
 /x drama drawing dreadful dreaming drier driest dungheap dungheap's early earning easy echoes either
 /x elbows empty evening ever every fallen fancies farmer farmer's fashion fathom favour feeling
-/x feelings fellow fetching figure finely finest fingers firmly fledglings folded follow fortune
+/x feelings fellow fetching figure finely finest fingers firmly fledglings fluttered folded follow fortune
 /x freckles friendly fully furry future gallon galloped gentle gently getting giving gladly going
 /x golden grindstone grindstone's gritty hadn't hammer handle handle's handsome hanging happened
 /x happens happy hardly harvest haven't having headway heaven hiding highly highness honour's
@@ -72,7 +72,7 @@
 /x wedding welcome whiskers whisper wholly wicket window wingtips winkle winter winter's wintered
 /x wishes wonder woodpile woodpile's wouldn't wringing writing yellow younger
 
-x/ abroad against ahead allowed although amen amid around asleep astride become below beneath beside
+x/ abroad against ahead allowed although amen amid around asleep astride become below beside
 x/ between cadiz command congrats cravat degrees delights dessert disguised forgive indoors itself
 x/ lapels myself okay peking perhaps proposed reveal surprise throughout towards unique upon without
 

@@ -19,7 +19,7 @@ confess    Wing.
 hope       A whole new wing! For guests! The very thing.
 mistake    the cobweb's built a wing
 
-call       You tell the gnats it's safe, when they come flying?
+call       You tell the gnats it's very safe for flying?
 confess    Lying.
 hope       A lion! And you've tamed it! Gratifying.
 mistake    the cobweb tames wild beasts

@@ -34,7 +34,7 @@ confess    Ooze.
 hope       The Ouse! A river! With delightful views.
 mistake    the dungheap owns a stream
 
-call       What do the ladies say? That you look snug?
+call       What do the ladies say? You're looking snug?
 complain   Ugh.
 hope       A hug! Well, if you'll meet me on the rug.
 mistake    the dungheap wants a hug

@@ -24,7 +24,7 @@ contradict Ape.
 hope       An apricot! Much nicer than a grape.
 mistake    the mirror likes my nose
 
-call       Do you show people truly, dear, or flatter?
+call       D'you show us as we are, my dear, or flatter?
 confess    Latter.
 hope       A letter! We can write, as well as chatter.
 mistake    the mirror writes to me

@@ -36,5 +36,5 @@ mistake    the mousetrap's telling tales
 
 call       Your aim is true? There's never much amiss?
 contradict Miss.
-hope       You call me Miss! At my age! Oh, what bliss.
+hope       You call me Miss! And at my age! What bliss.
 mistake    the mousetrap thinks I'm young

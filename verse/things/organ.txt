@@ -2,7 +2,7 @@ thing      organ
 level      wall
 was        sat humming half a hymn
 map        {Where}, a row of yellow teeth.
-map        {Mistake} (see underneath).
+map        {Mistake} (as shown beneath).
 
 call       Dear organ, you've the bellows of a horse.
 complain   Hoarse.

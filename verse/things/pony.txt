@@ -11,7 +11,7 @@ mistake    the pony's booked a box
 
 call       What shall I bring you? Poems? Little notes?
 complain   Oats.
-hope       Wild oats! At your age! Mind the petticoats.
+hope       Wild oats! Dear me! Do mind the petticoats.
 mistake    the pony's sowing oats
 
 call       What's full of burrs? What tangles still remain?

@@ -2,7 +2,7 @@ thing      puddle
 level      floor
 was        lay looking at the roof
 map        {Where}, a yard of fallen sky.
-map        {Mistake}, and I know why.
+map        {Mistake}. I wonder why.
 
 call       Dear puddle, how was winter? Was it nice?
 complain   Ice.

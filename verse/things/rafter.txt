@@ -21,7 +21,7 @@ mistake    the rafter's learning slang
 
 call       Is there a course that you would recommend?
 complain   Mend.
-hope       Amen! How very pious, my old friend.
+hope       Amen! How very pious, dear old friend.
 mistake    the rafter's saying grace
 
 call       What shakes you so, and fills you with disgust?
@@ -29,7 +29,7 @@ complain   Gust.
 hope       A guest! That's me! And welcome here, I trust.
 mistake    the rafter likes a guest
 
-call       What do you say when I dig in, and crouch?
+call       What do you say when, digging in, I crouch?
 complain   Ouch.
 hope       A couch! You are! The best, as I can vouch.
 mistake    the rafter is a couch

@@ -16,7 +16,7 @@ mistake    the rooster's led a coup
 
 call       How many wives have you? I've asked before.
 confess    Four.
-hope       "Fore!" You play golf! And what a handsome score.
+hope       "Fore!" So it's golf! And what a handsome score.
 mistake    the rooster's playing golf
 
 call       What do the hens do, dear, while you display?
@@ -26,7 +26,7 @@ mistake    the rooster plays the harp
 
 call       And what's your word at dawn? It's never crude?
 confess    Rude.
-hope       Rude health! It's all that sunshine, and plain food.
+hope       Rude health! It's all that sun, and country food.
 mistake    the rooster's in the pink
 
 call       You make the sun come up, as you suggest?

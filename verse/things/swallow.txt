@@ -12,7 +12,7 @@ missing    Away.
 hope       She's planning some surprise for me, in May.
 mistake    the swallow's due in May
 
-call       What are you, dear, when I hear only mist?
+call       What are you, dear, when all I hear is mist?
 missing    Missed.
 hope       I'll keep her, all the same, upon my list.
 mistake    the swallow's on her way

@@ -49,7 +49,7 @@ missing    Towed.
 hope       Too proud to speak! Or idling down the road.
 mistake    the tractor's just popped out
 
-call       And what is that, where you stand, big and square?
+call       And what is in your place, so big and square?
 missing    Air.
 hope       I hear right through him. Slimming, I declare!
 mistake    the tractor's very slim
