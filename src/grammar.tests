@@ -21,31 +21,51 @@ fn expansions(template: Str) -> List<Text> {
   texts
 }
 
-fn fillings() -> Map<Text, List<Text>> {
-  mistakes = stock.things.flat_map(thing => thing.all_pairs().filter_map(pair => pair.mistake))
+fn all_mistakes() -> List<Text> {
+  stock.things.flat_map(thing => thing.all_pairs().filter_map(pair => pair.mistake))
+}
+
+// `rhythms` has one of the texts for each way in which they're stressed.
+data Fillings { texts: List<Text>, rhythms: List<Text> }
+
+fn with_rhythms(texts: [Text]) -> Fillings {
+  by_rhythm = Map.of(texts, text => {
+    syllables = prosody.syllables_of(stock.words, text)
+    (syllables.map(each => (each.weight, each.is_in_long_word, each.ends_phrase)), text)
+  })
+
+  Fillings { texts, rhythms: by_rhythm.values() }
+}
+
+fn fillings() -> Map<Text, Fillings> {
   Map.of_pairs([
-    ("mistake", mistakes),
-    ("other", mistakes),
-    ("name", stock.things.map(thing => thing.name)),
-    ("was", stock.things.map(thing => thing.was)),
-    ("where", Direction.all.map(direction => Text(direction.phrase))),
+    ("mistake", with_rhythms(all_mistakes())),
+    ("other", with_rhythms(all_mistakes())),
+    ("name", with_rhythms(stock.things.map(thing => thing.name))),
+    ("was", with_rhythms(stock.things.map(thing => thing.was))),
+    ("where", with_rhythms(Direction.all.map(direction => Text(direction.phrase)))),
   ])
 }
 
-// A line is scanned a word at a time, so it's enough to vary one slot at a time.
-fn check_couplet(template: Str, all_fillings: Map<Text, List<Text>>) {
-  usual: Slots = Map.of_pairs(all_fillings.map((name, texts) => (name, texts[0])))
-  var couplets: List<Text> = [fill(template, usual)]
-  for name, texts in all_fillings {
+fn with_slot(take slots: Slots, name: Str, text: Str) -> Slots {
+  slots[name] = text
+  slots
+}
+
+// Tries each text in each slot. Whether a word scans depends on the stress of its neighbours, so it
+// also tries every combination of rhythms.
+fn check_couplet(template: Str, all_fillings: Map<Text, Fillings>) {
+  usual: Slots = Map.of_pairs(all_fillings.map((name, slot) => (name, slot.texts[0])))
+  var singles = List<Slots>(), combinations: List<Slots> = [usual]
+  for name, slot in all_fillings {
     if not template.lower_ascii().contains("\{{name}}") { continue }
-    var slots = copy usual
-    for text in texts {
-      slots[name] = text
-      couplets.push(fill(template, slots))
-    }
+    singles += slot.texts.map(text => with_slot(usual, name, text))
+    combinations =
+      combinations.flat_map(slots => slot.rhythms.map(text => with_slot(slots, name, text)))
   }
 
-  for couplet in couplets {
+  for slots in singles + combinations {
+    couplet = fill(template, slots)
     (first, second) = couplet.cut_text(" / ")
     verdict = { "{prosody.rhymes(stock.words, first, second else "")}" } catch e { "{e}" }
     expect (couplet, verdict) == (couplet, "true")
@@ -53,6 +73,7 @@ fn check_couplet(template: Str, all_fillings: Map<Text, List<Text>>) {
 }
 
 test "every couplet that the grammar can compose scans and rhymes" {
+  set_time_limit(120s)
   all_fillings = fillings()
   for name, _ in rules {
     // The other rules are fragments, which are checked inside the couplets that use them.
@@ -63,6 +84,7 @@ test "every couplet that the grammar can compose scans and rhymes" {
 }
 
 test "each thing's couplet in the map scans and rhymes" {
+  set_time_limit(120s)
   all_fillings = fillings()
   for thing in stock.things {
     if not thing.pairs.is_empty() { check_couplet(thing.map.join(" / "), all_fillings) }

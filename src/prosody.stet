@@ -1,35 +1,81 @@
 // The ear of the program: whether a line scans, whether two lines rhyme, and whether an echo is
 // really how a line ends. Every line is an iambic pentameter.
-import ./lexicon { Lexicon, Sound }
+import ./lexicon { Lexicon, Sound, Weight }
 
 const syllables_per_line = 10
 
-pub type Stumble = wrong_length(Int) | off_the_beat(Text) | ending_has_no_sound
+// A light syllable can pass for a beat, but most of the five in a line have to be real.
+const least_real_beats = 3
+
+const pauses = ascii_set(",.;:!?()")
+
+pub type Stumble = wrong_length(Int) | off_the_beat(Text) | too_few_beats(Int) | ending_has_no_sound
+
+pub data Syllable {
+  spelling: Text,  // of its word
+  weight: Weight,
+  is_in_long_word: Bool,
+  ends_phrase: Bool,
+}
+
+pub fn syllables_of(words: Lexicon, line: Str) -> List<Syllable> {
+  var syllables = List<Syllable>()
+  for phrase in line.split_in(pauses) {
+    for spelling in lexicon.spellings(phrase) {
+      word = words.word(spelling)
+      for index in 0..word.syllables {
+        weight = if index == word.stressed { word.weight } else { :light }
+        is_in_long_word = word.syllables > 1
+        syllables.push(Syllable { spelling, weight, is_in_long_word, ends_phrase: false })
+      }
+    }
+
+    if edit syllables.last() is some(last) { last.ends_phrase = true }
+  }
+
+  syllables
+}
+
+// The voice can rest on a light word that comes before a pause, as in "For me?"
+fn Syllable.can_be_stressed(self) -> Bool { @weight is :either | :heavy or @ends_phrase }
+
+// An article can't take a beat, and a long word's stress has to. A heavy short word can fall off
+// the beat, as in "dear old friend", unless that leaves the beat to a light word beside it, as in
+// "my old friend". Any stress may fall on the very first syllable.
+fn is_misplaced(syllables: [Syllable], at: Int) -> Bool {
+  syllable = syllables[at]
+  if at % 2 == 1 { return syllable.weight == :article }
+  if at == 0 or syllable.weight != :heavy { return false }
+
+  steals_from_next = not syllable.ends_phrase and not syllables[at + 1].can_be_stressed()
+  syllable.is_in_long_word or not syllables[at - 1].can_be_stressed() or steals_from_next
+}
+
+// The first foot may be turned round, so either of its syllables will do.
+fn count_real_beats(syllables: [Syllable]) -> Int {
+  first = if syllables[..2].any(syllable => syllable.can_be_stressed()) { 1 } else { 0 }
+  first + [3, 5, 7, 9].count(at => syllables[at].can_be_stressed())
+}
 
 // Returns the number of syllables, or fails if the line doesn't scan. It allows the two usual
 // liberties: a stress on the very first syllable, and a weak eleventh one.
 pub fn scan(words: Lexicon, line: Str) -> Int {
-  var syllables = 0, ends_weakly = false
-  for spelling in lexicon.spellings(line) {
-    word = words.word(spelling)
-    stress_at = syllables + word.stressed
-    is_on_beat = stress_at % 2 == 1
-    fits = if word.syllables > 1 {
-      is_on_beat or stress_at == 0
-    } else {
-      not (is_on_beat and word.weight == :article)
-    }
-
-    if not fits { fail Stumble.off_the_beat(spelling) }
-    syllables += word.syllables
-    ends_weakly = word.stressed < word.syllables - 1 or spelling == "it"
+  syllables = syllables_of(words, line)
+  ends_weakly = syllables.last() is some(last)
+    and last.weight != :heavy
+    and (last.is_in_long_word or last.spelling == "it")
+  size = syllables.size
+  if size != syllables_per_line and not (size == syllables_per_line + 1 and ends_weakly) {
+    fail Stumble.wrong_length(size)
   }
 
-  if syllables != syllables_per_line and not (syllables == syllables_per_line + 1 and ends_weakly) {
-    fail Stumble.wrong_length(syllables)
+  for at, syllable in syllables {
+    if is_misplaced(syllables, at) { fail Stumble.off_the_beat(syllable.spelling) }
   }
 
-  syllables
+  beats = count_real_beats(syllables)
+  if beats < least_real_beats { fail Stumble.too_few_beats(beats) }
+  size
 }
 
 // Returns a line's sound from the vowel of its last beat. Two lines rhyme if these are equal.
@@ -46,13 +92,7 @@ pub fn rhyme_sound(words: Lexicon, line: Str) -> Sound {
 
 // Returns the word that takes the last beat of a line that scans. Only a weak "it" can follow it.
 fn rhyme_word(words: Lexicon, line: Str) -> Text {
-  var syllables = 0
-  for spelling in lexicon.spellings(line) {
-    syllables += words.word(spelling).syllables
-    if syllables >= syllables_per_line { return spelling }
-  }
-
-  fail Stumble.wrong_length(syllables)
+  syllables_of(words, line)[syllables_per_line - 1].spelling
 }
 
 // A word doesn't rhyme with itself.

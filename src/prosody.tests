@@ -1,10 +1,12 @@
+import ./stock
+
 const sample = Lexicon(
   """
     trust=trʌst rust=rʌst must=mʌst crust=krʌst correct=kəˈrɛkt wrecked=rɛkt know=noʊ no=noʊ now=naʊ
     seem=sim old=oʊld mould=moʊld slumber=ˈslʌmbər lumber=ˈlʌmbər er=ər coin=kɔɪn in=ɪn
     it=ɪt itch=ɪtʃ twitch=twɪtʃ
     """,
-  "/ dear are you i can a the is\n/x tractor something",
+  "/ dear are you i can a the is make friend\n/x tractor something",
   "article a the\nlight are can i in is it must you\neither dear no now",
 )
 
@@ -30,6 +32,36 @@ test "a line stumbles if it's the wrong length, or a stress is off the beat" {
   expect scan(sample, "Dear tractor, a dear something I can trust") fails Stumble.off_the_beat("a")
 }
 
+test "a heavy short word can't steal the beat from a light one" {
+  for (line, thief) in [
+    ("Old big wheels of gold and tin are quite strong.", "wheels"),
+    ("And what is that, where you stand, big and square?", "stand"),
+    ("Dear scarecrow, on the Fifth, did your sides split?", "sides"),
+    ("Amen! How very pious, my old friend.", "old"),
+    ("The ladder is a good friend of the barn.", "friend"),
+  ] {
+    expect scan(stock.words, line) fails Stumble.off_the_beat(Text(thief))
+  }
+}
+
+test "a heavy short word can fall between two real beats, or beside a pause" {
+  line = each(
+    "Amen! How very pious, dear old friend.",
+    "Wild oats! Dear me! Do mind the petticoats.",
+    "And hail to you, good fellow! Have some ale.",
+    "One lump, and milk, please. Shall I work the pump?",
+  )
+  expect scan(stock.words, line) == 10
+}
+
+test "a line of light words has too few beats" {
+  expect scan(stock.words, "And if it is to be as it is old") fails Stumble.too_few_beats(1)
+  expect scan(stock.words, "And if it is to be as good as old") fails Stumble.too_few_beats(2)
+  expect scan(stock.words, "And if it is as big as it is old") fails Stumble.too_few_beats(2)
+  expect scan(stock.words, "And if a king is big as he is old") == 10
+  expect scan(stock.words, "Old as it is, the king is as a friend") == 10
+}
+
 test "rhyme goes by sound" {
   expect rhymes(sample, call, ending("can must"))
   expect rhymes(sample, ending("can slumber"), ending("can lumber"))
@@ -49,7 +81,7 @@ test "an echo goes by sound, and may begin in an earlier word" {
   expect is_echo(sample, call, "Rust.")
   expect is_echo(sample, ending("correct"), "Wrecked.")
   expect is_echo(sample, ending("can know"), "No.")
-  expect is_echo(sample, ending("seem old"), "Mould.")
+  expect is_echo(sample, "Dear tractor, rust can make a friend seem old.", "Mould.")
 }
 
 test "a rhyme, a spelling, half a vowel or a weak syllable is no echo" {
