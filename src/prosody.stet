@@ -9,7 +9,17 @@ const least_real_beats = 3
 
 const pauses = ascii_set(",.;:!?()")
 
-pub type Stumble = wrong_length(Int) | off_the_beat(Text) | too_few_beats(Int) | ending_has_no_sound
+// Anything else, such as a digit, would be printed without being heard.
+const speech = ascii_set_where(byte => byte.is_letter() or pauses.has(byte) or " '\"-".has(byte))
+
+fn is_speech(text: Str) -> Bool { text.bytes.all(byte => speech.has(byte)) }
+
+pub type Stumble =
+  | not_speech
+  | wrong_length(Int)
+  | off_the_beat(Text)
+  | too_few_beats(Int)
+  | ending_has_no_sound
 
 pub data Syllable {
   spelling: Text,  // of its word
@@ -60,6 +70,8 @@ fn count_real_beats(syllables: [Syllable]) -> Int {
 // Returns the number of syllables, or fails if the line doesn't scan. It allows the two usual
 // liberties: a stress on the very first syllable, and a weak eleventh one.
 pub fn scan(words: Lexicon, line: Str) -> Int {
+  if not is_speech(line) { fail Stumble.not_speech }
+
   syllables = syllables_of(words, line)
   ends_weakly = syllables.last() is some(last)
     and last.weight != :heavy
@@ -103,6 +115,8 @@ pub fn rhymes(words: Lexicon, first: Str, second: Str) -> Bool {
 
 // An echo is the end of the line's sound, and reaches back at least to the line's last beat.
 pub fn is_echo(words: Lexicon, line: Str, echo: Str) -> Bool {
+  if not is_speech(echo) { return false }
+
   sound = words.sound(echo)
   words.closing_sound(line).ends_with(sound) and sound.ends_with(rhyme_sound(words, line))
 }

@@ -71,6 +71,9 @@ fn parse_pair(paragraph: Paragraph) -> Pair {
     else => fail malformed(paragraph)
   }
 
+  // Anything before its first letter would make it look farther away.
+  if not (echo.get(0) is some(first) and first.is_letter()) { fail StockError.false_echo(call) }
+
   spoken = call.replace("\{Mistake}", "The tractor is a tsar")
   {
     if not prosody.is_echo(words, spoken, echo) { fail StockError.false_echo(call) }

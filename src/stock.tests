@@ -34,6 +34,18 @@ test "a reply that ends on the call's own word is refused" {
   ) fails StockError.false_rhyme(hope)
 }
 
+test "what the ear would skip over, such as a digit, is refused" {
+  call = each(
+    "Dear tractor, are you something I can trust 2?",
+    "Dear tractor & are you something I can trust?",
+    "Dear tractor, are you something I can trusté?",
+  )
+  expect pair(call, "Rust.", robust) fails StockError.stumbles(_)
+  expect pair(trust, each("Rust 2.", ". . . Rust.", "_Rust."), robust) fails StockError.false_echo(
+    trust
+  )
+}
+
 // So one thing can never use up the echoes of another.
 test "no two pairs in the stock have the same echo" {
   pairs = all_pairs()
