@@ -107,24 +107,54 @@ fn Lexicon.add(edit self, spelling: Str, take word: Word) {
   @words[spelling] = word
 }
 
+// What the claims mean by a line's words: the runs of letters and apostrophes, in lower case.
+pub spec fn words_in(line: [u8]) -> [[u8]] {
+  line.map(byte => plain_byte(byte)).parts(' ').filter(word => word.size > 0)
+}
+
+spec fn plain_byte(byte: u8) -> u8 {
+  if byte is 'A'..='Z' { byte + 32 } else if byte is 'a'..='z' | '\'' { byte } else { ' ' }
+}
+
 // Returns a line's words in lower case, without punctuation. A hyphen parts two words.
 pub fn spellings(line: Str) -> List<Text> {
+  claim result.map(word => word.bytes) == words_in(line)
+
   var letters = ""
   for byte in line.bytes {
     letters.push(if byte.is_letter() or byte == '\'' { byte.lower_ascii() } else { ' ' })
   }
 
-  letters.words().map(word => Text(word))
+  letters.split(' ').filter(word => word.size > 0).map(word => Text(word))
 }
 
 pub fn Lexicon.word(self, spelling: Str) -> Word {
   @words.get(spelling) else fail LexiconError.unknown_word(spelling)
 }
 
+spec fn Lexicon.listed_sound(self, word: [u8]) -> Sound? {
+  if is_utf8(word) { @words.get(word)?.sound } else { none }
+}
+
+// The sound of these words, going back from the last for as long as their sounds are listed.
+pub spec fn Lexicon.sound_of(self, words: [[u8]]) -> [u8] {
+  last = words.last() else return []
+  sound = @listed_sound(last) else return []
+  @sound_of(words[..words.size - 1]) + sound.bytes
+}
+
+pub spec fn Lexicon.can_say(self, words: [[u8]]) -> Bool {
+  every word in words { @listed_sound(word) is not none }
+}
+
 // Returns the sound of a line's last words, going back as far as their sounds are listed.
 pub fn Lexicon.closing_sound(self, line: Str) -> Sound {
+  claim result.bytes == @sound_of(words_in(line))
+
   var closing = ""
-  for spelling in reverse spellings(line) {
+  for at, spelling in reverse spellings(line) {
+    invariant @sound_of(words_in(line)) == @sound_of(words_in(line)[..at]) + closing.bytes
+
     sound = @words.get(spelling)?.sound else break
     closing = sound + closing
   }
@@ -134,10 +164,42 @@ pub fn Lexicon.closing_sound(self, line: Str) -> Sound {
 
 // Returns the sound of a whole phrase.
 pub fn Lexicon.sound(self, phrase: Str) -> Sound {
+  claim if succeeds {
+    @can_say(words_in(phrase)) and result.bytes == @sound_of(words_in(phrase))
+  }
+
   var whole = ""
-  for spelling in spellings(phrase) {
+  for at, spelling in spellings(phrase) {
+    invariant @can_say(words_in(phrase)[..at]) and whole.bytes == @sound_of(words_in(phrase)[..at])
+
     whole += @word(spelling).sound else fail LexiconError.unknown_word(spelling)
   }
 
   whole
+}
+
+pub spec fn parts_words(byte: u8) -> Bool { plain_byte(byte) == ' ' }
+
+// Words that are put in front of a line don't change how it ends.
+pub proof fn Lexicon.lead_keeps_ending(self, lead: [u8], line: [u8]) {
+  require line.size > 0 and parts_words(line[0])
+  claim @sound_of(words_in(lead + line)).ends_with(@sound_of(words_in(line)))
+
+  spec before = lead.map(byte => plain_byte(byte))
+  spec after = line[1..].map(byte => plain_byte(byte))
+  prove line.map(byte => plain_byte(byte)) == line[..0] + [' '] + after
+  prove (lead + line).map(byte => plain_byte(byte)) == before + [' '] + after
+  parts_join(before, ' ', after)
+  parts_join([], ' ', after)
+  prove words_in(lead + line) == words_in(lead) + words_in(line)
+  @earlier_words_keep_ending(words_in(lead), words_in(line))
+}
+
+proof fn Lexicon.earlier_words_keep_ending(self, earlier: [[u8]], words: [[u8]]) {
+  claim @sound_of(earlier + words).ends_with(@sound_of(words))
+
+  if words.size > 0 {
+    @earlier_words_keep_ending(earlier, words[..words.size - 1])
+    prove (earlier + words)[..earlier.size + words.size - 1] == earlier + words[..words.size - 1]
+  }
 }
