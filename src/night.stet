@@ -161,7 +161,7 @@ fn Night.ask(
   for pair in shuffled {
     echo = echo_of(pair, distance)
     if not @script.allows(echo) { continue }
-    @script.call(grammar.fill(pair.call, slots), echo)
+    @script.call(pair.line(slots), echo)
     @script.say([pair.hope])
     return pair
   }

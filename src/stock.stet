@@ -1,5 +1,6 @@
 // The hand-written verse in verse/. It's read while the program is built, so a false echo, a bad
 // rhyme or a line that doesn't scan stops the build.
+import ./grammar { Slots }
 import ./lexicon { Lexicon, Sound }
 import ./prosody
 
@@ -12,22 +13,70 @@ const dawn_file: Str = embed "../verse/dawn.txt"
 const thing_files: [(Str, Str)] = embed "../verse/things/"
 
 pub const words = Lexicon(sounds_file, stresses_file, weights_file)
-pub const dusk: List<Pair> = paragraphs(dusk_file).map(parse_pair)
-pub const gossip: List<Pair> = paragraphs(gossip_file).map(parse_pair)
-pub const dawn: List<Pair> = paragraphs(dawn_file).map(parse_pair)
+pub const dusk: List<Pair> = parse_pairs(dusk_file, is_gossip: false)
+pub const gossip: List<Pair> = parse_pairs(gossip_file, is_gossip: true)
+pub const dawn: List<Pair> = parse_pairs(dawn_file, is_gossip: false)
 pub const things: List<Thing> = thing_files.map(((_, text)) => parse_thing(text))
 
 // A `missing` echo belongs to a thing that has gone, and is left for the reader to hear.
 pub type Mood = contradict | confess | complain | missing
 
+// The sound that a text ends with, as far back as verse/sounds.txt can say it.
+pub spec fn sound_of(text: [u8]) -> [u8] {
+  opaque
+  words.sound_of(lexicon.words_in(text))
+}
+
+// Whether all of `echo`, said aloud, is how `line` ends.
+pub spec fn is_closing_sound(line: [u8], echo: [u8]) -> Bool {
+  opaque
+  words.can_say(lexicon.words_in(echo))
+    and sound_of(echo).size > 0
+    and sound_of(line).ends_with(sound_of(echo))
+}
+
+// In verse/gossip.txt, and nowhere else, each call begins with this.
+const mistake_slot = "\{Mistake}"
+
 // A call and its echo, with what the bat makes of them. Only `parse_pair` builds one.
 pub type Pair {
-  pub readonly call: Text,  // in gossip, this begins with the slot {Mistake}
+  pub readonly call: Text,  // in gossip, this is what follows the mistake
+  pub readonly is_gossip: Bool,
   pub readonly mood: Mood,
   pub readonly echo: Text,
   pub readonly sound: Sound,    // the echo's
   pub readonly hope: Text,      // her misunderstanding, which rhymes with the call
   pub readonly mistake: Text?,  // what she believes from then on, as a clause of three beats
+}
+
+pub spec fn Pair.rings_true(self) -> Bool {
+  @sound.bytes == sound_of(@echo)
+    and is_closing_sound(@call, @echo)
+    and (not @is_gossip or starts_with_pause(@call))
+}
+
+// In gossip the mistake changes, so the echo can't reach back into it.
+pub fn Pair.has_true_echo(self) -> Bool {
+  claim if result { @rings_true() }
+
+  said = words.sound(@echo) catch lexicon.LexiconError(_) { return false }
+  said == @sound
+    and not said.is_empty()
+    and words.closing_sound(@call).ends_with(said)
+    and (not @is_gossip or starts_with_pause(@call))
+}
+
+fn starts_with_pause(text: Str) -> Bool { text.get(0) is some('.' | ',' | ';' | '!') }
+
+// Returns the whole line that she calls.
+pub fn Pair.line(self, slots: Slots) -> Text {
+  // Whatever mistake she passes on, the echo is still true.
+  claim if @rings_true() { is_closing_sound(result, @echo) }
+
+  if not @is_gossip { return @call }
+  lead = grammar.fill(mistake_slot, slots)
+  proof if @rings_true() { words.lead_keeps_ending(lead, @call) }
+  lead + @call
 }
 
 pub type Level = wall | roof | floor
@@ -44,7 +93,12 @@ pub data Thing {
 pub fn Thing.all_pairs(self) -> List<Pair> { @pairs + @blanks }
 
 // Each holds the line, or the paragraph's first line, that's at fault.
-pub type StockError = malformed(Text) | false_echo(Text) | false_rhyme(Text) | stumbles(Text)
+pub type StockError =
+  | malformed(Text)
+  | false_echo(Text)
+  | false_rhyme(Text)
+  | stumbles(Text)
+  | misplaced(Text)
 
 // A data file is paragraphs, and each line of one is a key and its text.
 type Paragraph = List<(Text, Text)>
@@ -62,8 +116,10 @@ fn malformed(paragraph: Paragraph) -> StockError {
   :malformed(paragraph.first().map(((key, text)) => "{key} {text}") else "")
 }
 
-fn parse_pair(paragraph: Paragraph) -> Pair {
-  [("call", call), (verb, echo), ("hope", hope), ..] = paragraph else fail malformed(paragraph)
+fn parse_pair(paragraph: Paragraph, is_gossip: Bool = false) -> Pair {
+  claim if succeeds { result.rings_true() }
+
+  [("call", line), (verb, echo), ("hope", hope), ..] = paragraph else fail malformed(paragraph)
   mood = Mood.from_name(verb) else fail malformed(paragraph)
   mistake: Text? = match paragraph[3..] {
     [] => none
@@ -71,25 +127,35 @@ fn parse_pair(paragraph: Paragraph) -> Pair {
     else => fail malformed(paragraph)
   }
 
-  // Anything before its first letter would make it look farther away.
-  if not (echo.get(0) is some(first) and first.is_letter()) { fail StockError.false_echo(call) }
+  if line.starts_with(mistake_slot) != is_gossip { fail StockError.misplaced(line) }
+  call = line.trim_prefix(mistake_slot)
+  if is_gossip and not starts_with_pause(call) { fail malformed(paragraph) }
 
-  spoken = call.replace("\{Mistake}", "The tractor is a tsar")
+  // Anything before its first letter would make it look farther away.
+  if not (echo.get(0) is some(first) and first.is_letter()) { fail StockError.false_echo(line) }
+
+  spoken = if is_gossip { "The tractor is a tsar{call}" } else { call }
   {
-    if not prosody.is_echo(words, spoken, echo) { fail StockError.false_echo(call) }
+    if not prosody.is_echo(words, spoken, echo) { fail StockError.false_echo(line) }
     if not prosody.rhymes(words, spoken, hope) { fail StockError.false_rhyme(hope) }
   } catch prosody.Stumble(why) {
-    fail StockError.stumbles("{call} / {hope}: {why}")
+    fail StockError.stumbles("{line} / {hope}: {why}")
   }
 
-  Pair { call, mood, echo, sound: words.sound(echo), hope, mistake }
+  pair = Pair { call, is_gossip, mood, echo, sound: words.sound(echo), hope, mistake }
+  if not pair.has_true_echo() { fail StockError.false_echo(line) }
+  pair
+}
+
+fn parse_pairs(text: Str, is_gossip: Bool) -> List<Pair> {
+  paragraphs(text).map(paragraph => parse_pair(paragraph, is_gossip))
 }
 
 fn parse_thing(text: Str) -> Thing {
   blocks = paragraphs(text)
   head = blocks.first() else fail StockError.malformed("")
   [("thing", name), ("level", level), ("was", was), ..] = head else fail malformed(head)
-  pairs = blocks[1..].map(parse_pair)
+  pairs = blocks[1..].map(paragraph => parse_pair(paragraph))
   Thing {
     name,
     level: Level.from_name(level) else fail malformed(head),

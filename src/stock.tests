@@ -46,6 +46,27 @@ test "what the ear would skip over, such as a digit, is refused" {
   )
 }
 
+test "only gossip begins with a mistake, and a pause follows it" {
+  text = "call \{Mistake}. Is that not so?\ncontradict Not so.\nhope That is, I have to say, so good to know."
+  expect parse_pairs(text, is_gossip: true)[0].call == ". Is that not so?"
+  expect parse_pairs(text, is_gossip: false) fails StockError.misplaced(_)
+  expect parse_pairs(text.replace(". Is", " is"), is_gossip: true) fails StockError.malformed(_)
+  expect parse_pairs(
+    "call {trust}\nconfess Rust.\nhope {robust}",
+    is_gossip: true,
+  ) fails StockError.misplaced(trust)
+}
+
+test "gossip scans, rhymes and is echoed, whichever mistake it passes on" {
+  for mistake in all_pairs().filter_map(pair => pair.mistake) {
+    for pair in gossip {
+      line = pair.line(Map.of_pairs([("mistake", mistake)]))
+      expect line == "T{mistake[1..]}{pair.call}"
+      expect prosody.is_echo(words, line, pair.echo) and prosody.rhymes(words, line, pair.hope)
+    }
+  }
+}
+
 // So one thing can never use up the echoes of another.
 test "no two pairs in the stock have the same echo" {
   pairs = all_pairs()
