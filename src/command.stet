@@ -31,7 +31,7 @@ fn her_choice(night: Night) -> Direction? {
 // Whether this is the word that a blank has stood for tonight.
 fn is_missing(word: Str, night: Night) -> Bool {
   night.script.lines.any(line => {
-    line is :echo(echo) and echo.is_blank and lexicon.spellings(echo.word).join("") == word
+    line is :echo(echo) and echo.is_blank() and lexicon.spellings(echo.word()).join("") == word
   })
 }
 

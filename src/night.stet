@@ -142,10 +142,6 @@ fn Night.mistakes_about(self, direction: Direction) -> List<Text> {
   @mistakes.filter(mistake => mistake.about == direction).map(mistake => mistake.clause)
 }
 
-fn echo_of(pair: Pair, distance: Distance) -> Echo {
-  Echo { word: pair.echo, sound: pair.sound, distance, is_blank: pair.mood == :missing }
-}
-
 // Makes one of these calls whose echo hasn't been heard, if there's one left. `previous` is the
 // call before it in the same verse.
 fn Night.ask(
@@ -159,9 +155,9 @@ fn Night.ask(
   @rng.shuffle(edit shuffled)
   shuffled.sort_by(pair => awkwardness(pair, previous))
   for pair in shuffled {
-    echo = echo_of(pair, distance)
+    echo = Echo { pair, distance }
     if not @script.allows(echo) { continue }
-    @script.call(pair.line(slots), echo)
+    @script.call(echo, slots)
     @script.say([pair.hope])
     return pair
   }
@@ -200,10 +196,10 @@ pub fn Night.end(edit self) {
 
   @script.break_stanza()
   farewell = @rng.choice(stock.dawn) else panic("verse/dawn.txt isn't empty")
-  echo = echo_of(farewell, barn_distance)
+  echo = Echo { pair: farewell, distance: barn_distance }
   @script.say([farewell.hope])
   if not @script.allows(echo) { panic("dawn's echoes are nobody else's") }
-  @script.call(farewell.call, echo)
+  @script.call(echo, Map())
 }
 
 fn Night.recite(edit self, spot: Spot) {

@@ -30,10 +30,10 @@ fn check_by_ear(lines: [Line]) {
 
   for index, line in lines {
     :echo(echo) = line else continue
-    expect lines[index - 1] is :verse(call) and prosody.is_echo(stock.words, call, echo.word)
+    expect lines[index - 1] is :verse(call) and prosody.is_echo(stock.words, call, echo.word())
   }
 
-  sounds = echoes(lines).map(echo => stock.words.sound(echo.word))
+  sounds = echoes(lines).map(echo => stock.words.sound(echo.word()))
   expect Set.of(sounds).size == sounds.size
 }
 
@@ -100,11 +100,11 @@ test "what has gone leaves blanks, once six echoes have been heard" (
   direction: Direction,
 ) {
   var night = played(seed, turns)
-  heard = echoes(night.script.lines).count(echo => not echo.is_blank)
+  heard = echoes(night.script.lines).count(echo => not echo.is_blank())
   was_unasked = night.unasked().has(direction)
   answers = echoes(next_verse(edit night, direction))
   is_gone = night.barn.spot(direction).is_gone
-  expect answers.all(echo => echo.is_blank == is_gone)
+  expect answers.all(echo => echo.is_blank() == is_gone)
   if was_unasked {
     expect answers.size == if is_gone and heard < 6 { 0 } else { 2 }
   }
@@ -121,7 +121,7 @@ test "at dawn she maps each direction in turn, as she believes it to be" (
   start = night.script.lines.size
   night.end()
   check_by_ear(night.script.lines)
-  expect night.script.lines.last() is some(:echo(echo)) and not echo.is_blank
+  expect night.script.lines.last() is some(:echo(echo)) and not echo.is_blank()
 
   poem = spoken(night.script.lines[start..])
   expect poem.size == 24

@@ -1,42 +1,59 @@
 // Everything that's said in a night, in order. All verse is printed from here, so the rules about
 // the night as a whole are claims on this one type.
 import ./barn { Distance }
-import ./lexicon { Sound }
+import ./grammar { Slots }
+import ./stock { Pair }
 
 // It takes this many echoes to learn the trick, and so to hear one that isn't there.
 const echoes_before_blanks = 6
 
-pub data Echo { word: Text, sound: Sound, distance: Distance, is_blank: Bool = false }
+pub data Echo { pair: Pair, distance: Distance }
+
+pub fn Echo.word(self) -> Str { @pair.echo }
+
+pub fn Echo.is_blank(self) -> Bool { @pair.mood == :missing }
 
 pub type Line = heading(Text) | aside(Text) | verse(Text) | echo(Echo) | gap
 
 pub type Script { pub readonly lines: List<Line> = [] }
+  // Each echo comes straight after a line of verse, and its words are that line's closing sound.
+  claim every at in 0..@lines.size {
+    if @lines[at] is :echo(echo) {
+      at > 0 and @lines[at - 1] is :verse(call) and stock.is_closing_sound(call, echo.word())
+    }
+  }
+
   // No echo comes twice, however it's spelled.
   claim every later in 0..@lines.size {
     every earlier in 0..later {
       if @lines[earlier] is :echo(first) and @lines[later] is :echo(second) {
-        first.sound != second.sound
+        stock.sound_of(first.word()) != stock.sound_of(second.word())
       }
     }
   }
 
-  // No blank comes before six echoes have been heard.
-  claim every at in 0..@lines.size {
-    if @lines[at] is :echo(echo) and echo.is_blank { @lines[..at].count(is_heard) >= 6 }
+  // So `has_echoed` can go by the sound that's stored.
+  claim every line in @lines {
+    if line is :echo(echo) { echo.pair.rings_true() }
   }
 
-fn is_heard(line: Line) -> Bool { line is :echo(echo) and not echo.is_blank }
+  // No blank comes before six echoes have been heard.
+  claim every at in 0..@lines.size {
+    if @lines[at] is :echo(echo) and echo.is_blank() { @lines[..at].count(is_heard) >= 6 }
+  }
+
+fn is_heard(line: Line) -> Bool { line is :echo(echo) and not echo.is_blank() }
 
 pub fn Script.new() -> Script { Script {} }
 
 pub fn Script.has_echoed(self, sound: Str) -> Bool {
-  @lines.any(line => line is :echo(echo) and echo.sound == sound)
+  @lines.any(line => line is :echo(echo) and echo.pair.sound == sound)
 }
 
 pub fn Script.is_ready_for_blanks(self) -> Bool { @lines.count(is_heard) >= echoes_before_blanks }
 
 pub fn Script.allows(self, echo: Echo) -> Bool {
-  not @has_echoed(echo.sound) and (not echo.is_blank or @is_ready_for_blanks())
+  not @has_echoed(echo.pair.sound) and (not echo.is_blank() or @is_ready_for_blanks())
 }
 
 // Sets a new verse apart from the one before.
@@ -53,10 +70,12 @@ pub fn Script.say(edit self, verse: [Text]) {
   for line in verse { @lines.push(:verse(line)) }
 }
 
-// An echo can only be added straight after its call.
-pub fn Script.call(edit self, call: Str, take echo: Echo) {
+// Adds a pair's call, and then its echo.
+pub fn Script.call(edit self, take echo: Echo, slots: Slots) {
   proved require @allows(echo)
 
-  @lines.push(:verse(call))
+  // The build has checked every pair, but the stock is too large for a proof to look inside.
+  if not echo.pair.has_true_echo() { panic("the build refuses a false echo") }
+  @lines.push(:verse(echo.pair.line(slots)))
   @lines.push(:echo(echo))
 }

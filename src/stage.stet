@@ -15,10 +15,10 @@ fn trail(distance: Distance) -> Text {
 
 // A blank is as long as the missing word, and keeps its full stop.
 fn answer(echo: Echo) -> Text {
-  if echo.is_blank {
-    "_".repeat(echo.word.bytes.count(byte => byte.is_letter())) + "."
+  if echo.is_blank() {
+    "_".repeat(echo.word().bytes.count(byte => byte.is_letter())) + "."
   } else {
-    echo.word
+    echo.word()
   }
 }
 

@@ -1,11 +1,12 @@
-fn rust(distance: Distance) -> Line { :echo(Echo { word: "Rust.", sound: "rʌst", distance }) }
+import ./samples
+
+fn rust(distance: Distance) -> Line { :echo(samples.echo("Rust.", distance)) }
 
 expect text(:verse("Dear tractor")) == "  Dear tractor"
 expect text(rust(1)) == "     .  Rust."
 expect text(rust(3)) == "     .     .     .  Rust."
 
-expect text(:echo(Echo { word: "Sold.", sound: "sOld", distance: 1, is_blank: true }))
-  == "     .  ____."
+expect text(:echo(samples.echo("Sold.", 1))) == "     .  ____."
 
 expect pause_before(rust(1)) == 380ms and pause_before(rust(10)) == 2s
 
