@@ -27,8 +27,35 @@ pub type Night {
   rng: random.Rng,
 }
 
+// Whether this is `before` with more verse after it, whose echoes all come from this far away, and
+// are all blanks or all heard.
+spec fn Night.follows(self, before: Night, distance: Int, is_blank: Bool) -> Bool {
+  identical(@barn, before.barn)
+    and before.script.lines.is_prefix_of(@script.lines)
+    and before.script.echoes().is_prefix_of(@script.echoes())
+    and every at in before.script.echoes().size..@script.echoes().size {
+      @script.echoes()[at].distance == distance and @script.echoes()[at].is_blank() == is_blank
+    }
+}
+
+// Whether the thing at this spot has an echo left that she's ready for.
+spec fn Night.can_hear(self, spot: Spot) -> Bool {
+  (not spot.is_gone or @script.is_ready_for_blanks())
+    and any pair in spot.pairs() { not @script.has_echoed(pair.sound) }
+}
+
+// A thing that has gone never answers, and one that's there never leaves a blank. Either way, the
+// echo comes from where the thing belongs, and there's one at least if it has any left.
+spec fn Night.has_called_to(self, spot: Spot, before: Night) -> Bool {
+  @follows(before, spot.distance, is_blank: spot.is_gone)
+    and (not before.can_hear(spot) or @script.echoes().size > before.script.echoes().size)
+}
+
 // She wakes, and greets the barn.
 pub fn Night.new(seed: Int) -> Night {
+  claim result.barn == Barn(seed)
+  claim every echo in result.script.echoes() { not echo.is_blank() }
+
   var night = Night {
     barn: Barn(seed),
     script: Script(),
@@ -46,6 +73,7 @@ pub fn Night.new(seed: Int) -> Night {
 pub fn Night.face(edit self, direction: Direction) {
   // Things stay put.
   claim @barn == old @barn
+  claim @has_called_to((old @barn).spots[Int(direction)], old self)
 
   spot = copy @barn.spot(direction)
   @faced.push(direction)
@@ -64,6 +92,8 @@ pub fn Night.face(edit self, direction: Direction) {
 // she doesn't gossip where a thing has gone, since that verse needs her memory of it and its
 // silence.
 fn Night.visit(edit self, spot: Spot) {
+  claim @has_called_to(spot, old self)
+
   var slots = slots_for(spot)
   memory = memory_rule(spot.distance)
   var rumours = @mistakes.map(mistake => mistake.clause)
@@ -97,6 +127,8 @@ table memory_rule(distance: Distance) -> Str {
 }
 
 fn Night.revisit(edit self, spot: Spot, mistake: Str) {
+  claim @has_called_to(spot, old self)
+
   var slots = slots_for(spot)
   slots["mistake"] = mistake
   is_spent = spot.pairs().all(pair => @script.has_echoed(pair.sound))
@@ -151,6 +183,13 @@ fn Night.ask(
   previous: Pair?,
   slots: Slots = Map(),
 ) -> Pair? {
+  claim @barn == old @barn and @mistakes == old @mistakes
+  claim if result is some(pair) {
+    pairs.has(pair) and @script.extends(old @script, [Echo { pair, distance }])
+  } else {
+    @script == old @script and every pair in pairs { not @script.allows(Echo { pair, distance }) }
+  }
+
   var shuffled = copy pairs
   @rng.shuffle(edit shuffled)
   shuffled.sort_by(pair => awkwardness(pair, previous))
@@ -173,12 +212,16 @@ fn awkwardness(pair: Pair, previous: Pair?) -> Int {
 
 // Asks a thing about itself, and believes what she makes of the answer.
 fn Night.question(edit self, spot: Spot, previous: Pair? = none) -> Pair? {
+  claim @has_called_to(spot, old self)
+
   pair = try @ask(spot.pairs(), spot.distance, previous)
   if pair.mistake is some(clause) { @mistakes.push(Mistake { about: spot.direction, clause }) }
   pair
 }
 
 fn Night.question_twice(edit self, spot: Spot) {
+  claim @has_called_to(spot, old self)
+
   first = @question(spot)
   _ = @question(spot, first)
 }
@@ -186,6 +229,7 @@ fn Night.question_twice(edit self, spot: Spot) {
 // She recites her map, with a couplet for each direction, and the barn has the last word.
 pub fn Night.end(edit self) {
   claim @barn == old @barn
+  claim @follows(old self, barn_distance, is_blank: false)
 
   @script.begin("Dawn: her map")
   @compose("dawn", Map())
@@ -203,6 +247,8 @@ pub fn Night.end(edit self) {
 }
 
 fn Night.recite(edit self, spot: Spot) {
+  claim @barn == old @barn and @script.extends(old @script, [])
+
   var slots = slots_for(spot)
   mistakes = @mistakes_about(spot.direction)
   if mistakes.is_empty() {

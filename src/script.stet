@@ -44,13 +44,39 @@ pub type Script { pub readonly lines: List<Line> = [] }
 
 fn is_heard(line: Line) -> Bool { line is :echo(echo) and not echo.is_blank() }
 
+// All the echoes so far, in order, counting the blanks.
+pub spec fn Script.echoes(self) -> [Echo] { @lines.filter_map(line => echo_in(line)) }
+
+spec fn echo_in(line: Line) -> Echo? {
+  if line is :echo(echo) { echo } else { none }
+}
+
+// Whether this is `before` with more lines after it, whose echoes are `added`.
+pub spec fn Script.extends(self, before: Script, added: [Echo]) -> Bool {
+  before.lines.is_prefix_of(@lines) and @echoes() == before.echoes() + added
+}
+
 pub fn Script.new() -> Script { Script {} }
 
 pub fn Script.has_echoed(self, sound: Str) -> Bool {
+  claim result == @echoes().any(echo => echo.pair.sound == sound)
+
   @lines.any(line => line is :echo(echo) and echo.pair.sound == sound)
 }
 
-pub fn Script.is_ready_for_blanks(self) -> Bool { @lines.count(is_heard) >= echoes_before_blanks }
+pub fn Script.is_ready_for_blanks(self) -> Bool {
+  claim result == (@echoes().count(echo => not echo.is_blank()) >= 6)
+
+  proof heard_lines_are_heard_echoes(@lines)
+  @lines.count(is_heard) >= echoes_before_blanks
+}
+
+proof fn heard_lines_are_heard_echoes(lines: [Line]) {
+  claim lines.count(is_heard)
+    == lines.filter_map(line => echo_in(line)).count(echo => not echo.is_blank())
+
+  if lines.size > 0 { heard_lines_are_heard_echoes(lines[..lines.size - 1]) }
+}
 
 pub fn Script.allows(self, echo: Echo) -> Bool {
   not @has_echoed(echo.pair.sound) and (not echo.is_blank() or @is_ready_for_blanks())
@@ -58,21 +84,34 @@ pub fn Script.allows(self, echo: Echo) -> Bool {
 
 // Sets a new verse apart from the one before.
 pub fn Script.begin(edit self, heading: Str) {
+  claim @extends(old self, [])
+
   @lines.push(:gap)
   @lines.push(:heading(heading))
 }
 
-pub fn Script.break_stanza(edit self) { @lines.push(:gap) }
+pub fn Script.break_stanza(edit self) {
+  claim @extends(old self, [])
 
-pub fn Script.remark(edit self, aside: Str) { @lines.push(:aside(aside)) }
+  @lines.push(:gap)
+}
+
+pub fn Script.remark(edit self, aside: Str) {
+  claim @extends(old self, [])
+
+  @lines.push(:aside(aside))
+}
 
 pub fn Script.say(edit self, verse: [Text]) {
+  claim @extends(old self, [])
+
   for line in verse { @lines.push(:verse(line)) }
 }
 
 // Adds a pair's call, and then its echo.
 pub fn Script.call(edit self, take echo: Echo, slots: Slots) {
   proved require @allows(echo)
+  claim @extends(old self, [old echo])
 
   // The build has checked every pair, but the stock is too large for a proof to look inside.
   if not echo.pair.has_true_echo() { panic("the build refuses a false echo") }

@@ -13,9 +13,9 @@ const dawn_file: Str = embed "../verse/dawn.txt"
 const thing_files: [(Str, Str)] = embed "../verse/things/"
 
 pub const words = Lexicon(sounds_file, stresses_file, weights_file)
-pub const dusk: List<Pair> = parse_pairs(dusk_file, is_gossip: false)
-pub const gossip: List<Pair> = parse_pairs(gossip_file, is_gossip: true)
-pub const dawn: List<Pair> = parse_pairs(dawn_file, is_gossip: false)
+pub const dusk: Answers = parse_pairs(dusk_file, is_gossip: false)
+pub const gossip: Answers = parse_pairs(gossip_file, is_gossip: true)
+pub const dawn: Answers = parse_pairs(dawn_file, is_gossip: false)
 pub const things: List<Thing> = thing_files.map(((_, text)) => parse_thing(text))
 
 // A `missing` echo belongs to a thing that has gone, and is left for the reader to hear.
@@ -79,15 +79,18 @@ pub fn Pair.line(self, slots: Slots) -> Text {
   lead + @call
 }
 
+pub type Answers = List<Pair> where it.all(pair => pair.mood != :missing)
+pub type Blanks = List<Pair> where it.all(pair => pair.mood == :missing)
+
 pub type Level = wall | roof | floor
 
 pub data Thing {
   name: Text,  // two syllables, with the stress on the first
   level: Level,
-  was: Text,           // what it did last autumn, in three beats
-  map: List<Text>,     // its couplet in the dawn poem, with the slots {Where} and {Mistake}
-  pairs: List<Pair>,   // empty if it's never there
-  blanks: List<Pair>,  // empty if it's never gone
+  was: Text,        // what it did last autumn, in three beats
+  map: List<Text>,  // its couplet in the dawn poem, with the slots {Where} and {Mistake}
+  pairs: Answers,   // empty if it's never there
+  blanks: Blanks,   // empty if it's never gone
 }
 
 pub fn Thing.all_pairs(self) -> List<Pair> { @pairs + @blanks }
@@ -147,8 +150,14 @@ fn parse_pair(paragraph: Paragraph, is_gossip: Bool = false) -> Pair {
   pair
 }
 
-fn parse_pairs(text: Str, is_gossip: Bool) -> List<Pair> {
-  paragraphs(text).map(paragraph => parse_pair(paragraph, is_gossip))
+// Reads what the barn itself says, or any thing that is there, so none of it can be a blank.
+fn parse_pairs(text: Str, is_gossip: Bool) -> Answers {
+  pairs = paragraphs(text).map(paragraph => parse_pair(paragraph, is_gossip))
+  if pairs.first_where(pair => pair.mood == :missing) is some(blank) {
+    fail StockError.misplaced(blank.call)
+  }
+
+  pairs
 }
 
 fn parse_thing(text: Str) -> Thing {

@@ -57,6 +57,13 @@ test "only gossip begins with a mistake, and a pause follows it" {
   ) fails StockError.misplaced(trust)
 }
 
+test "only a thing can leave a blank" {
+  expect parse_pairs(
+    "call {trust}\nmissing Rust.\nhope {robust}",
+    is_gossip: false,
+  ) fails StockError.misplaced(trust)
+}
+
 test "gossip scans, rhymes and is echoed, whichever mistake it passes on" {
   for mistake in all_pairs().filter_map(pair => pair.mistake) {
     for pair in gossip {
