@@ -56,6 +56,7 @@ pub fn Composer.new(take rng: random.Rng) -> Composer { Composer { rng } }
 // Picks among the least used choices, so that she goes through them all before she repeats one.
 pub fn Composer.pick(edit self, choices: [Text]) -> Text {
   require not choices.is_empty()
+  claim choices.has(result)
 
   var shuffled = copy choices
   @rng.shuffle(edit shuffled)

@@ -4,9 +4,14 @@ import io
 import tasks
 import ./chart
 import ./command
+import ./grammar
 import ./night { Night }
-import ./script { Line }
+import ./script { Line, Script }
 import ./stage
+
+// Each of these functions is proved to be given only mistakes that she has made.
+claim never uses grammar.Composer.compose except [Night.compose]
+claim never uses grammar.fill except [Night.say_filled, Script.call]
 
 // A horseshoe bat questions an old barn, and the barn answers with the ends of her own words.
 data Options {

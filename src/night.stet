@@ -26,6 +26,8 @@ pub type Night {
   composer: Composer,
   rng: random.Rng,
 }
+  // She believes nothing that she hasn't got from an echo tonight.
+  claim every mistake in @mistakes { @script.has_led_to(mistake.clause) }
 
 // Whether this is `before` with more verse after it, whose echoes all come from this far away, and
 // are all blanks or all heard.
@@ -127,6 +129,7 @@ table memory_rule(distance: Distance) -> Str {
 }
 
 fn Night.revisit(edit self, spot: Spot, mistake: Str) {
+  proved require @script.has_led_to(mistake)
   claim @has_called_to(spot, old self)
 
   var slots = slots_for(spot)
@@ -167,7 +170,19 @@ fn slots_for(spot: Spot) -> Slots {
   ])
 }
 
-fn Night.compose(edit self, rule: Str, slots: Slots) { @script.say(@composer.compose(rule, slots)) }
+// She only repeats mistakes that she has made. This, `say_filled` and `Script.call` are the only
+// ways to fill a slot, as main.stet claims.
+fn Night.compose(edit self, rule: Str, slots: Slots) {
+  proved require @script.accounts_for(slots)
+
+  @script.say(@composer.compose(rule, slots))
+}
+
+fn Night.say_filled(edit self, templates: [Text], slots: Slots) {
+  proved require @script.accounts_for(slots)
+
+  @script.say(templates.map(line => grammar.fill(line, slots)))
+}
 
 // Returns what she has come to believe about the thing in this direction, oldest first.
 fn Night.mistakes_about(self, direction: Direction) -> List<Text> {
@@ -183,6 +198,7 @@ fn Night.ask(
   previous: Pair?,
   slots: Slots = Map(),
 ) -> Pair? {
+  proved require @script.accounts_for(slots)
   claim @barn == old @barn and @mistakes == old @mistakes
   claim if result is some(pair) {
     pairs.has(pair) and @script.extends(old @script, [Echo { pair, distance }])
@@ -257,9 +273,5 @@ fn Night.recite(edit self, spot: Spot) {
   }
 
   slots["mistake"] = @composer.pick(mistakes)
-  if spot.is_gone {
-    @compose("map-gone", slots)
-  } else {
-    @script.say(spot.thing.map.map(line => grammar.fill(line, slots)))
-  }
+  if spot.is_gone { @compose("map-gone", slots) } else { @say_filled(spot.thing.map, slots) }
 }

@@ -56,6 +56,17 @@ pub spec fn Script.extends(self, before: Script, added: [Echo]) -> Bool {
   before.lines.is_prefix_of(@lines) and @echoes() == before.echoes() + added
 }
 
+// Whether this is what she made of an echo, or a blank, that's already in the script.
+pub spec fn Script.has_led_to(self, mistake: Text) -> Bool {
+  any echo in @echoes() { echo.pair.mistake == mistake }
+}
+
+// A mistake gets into a verse through one of these two slots.
+pub spec fn Script.accounts_for(self, slots: Slots) -> Bool {
+  (if slots.get("mistake") is some(mistake) { @has_led_to(mistake) })
+    and (if slots.get("other") is some(other) { @has_led_to(other) })
+}
+
 pub fn Script.new() -> Script { Script {} }
 
 pub fn Script.has_echoed(self, sound: Str) -> Bool {
@@ -110,7 +121,7 @@ pub fn Script.say(edit self, verse: [Text]) {
 
 // Adds a pair's call, and then its echo.
 pub fn Script.call(edit self, take echo: Echo, slots: Slots) {
-  proved require @allows(echo)
+  proved require @allows(echo) and @accounts_for(slots)
   claim @extends(old self, [old echo])
 
   // The build has checked every pair, but the stock is too large for a proof to look inside.
