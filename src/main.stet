@@ -25,6 +25,9 @@ Options is cli.Cli { seed as "-s --seed N", quick as "-q --quick" }
 const fresh_seeds = 100_000
 
 fn perform(lines: [Line], is_quick: Bool) {
+  // Each line is printed once, in order, and nothing else is.
+  claim io.printed() == lines.flat_map(line => "{stage.text(line)}\n".bytes)
+
   for line in lines {
     if not is_quick { _ = tasks.sleep(stage.pause_before(line)) }
     Console.print(stage.text(line))

@@ -38,12 +38,15 @@ pub spec fn is_closing_sound(line: [u8], echo: [u8]) -> Bool {
 // In verse/gossip.txt, and nowhere else, each call begins with this.
 const mistake_slot = "\{Mistake}"
 
+// Anything before its first letter would make an echo look farther away.
+pub type EchoText = Text where it.size > 0 and it[0].is_letter()
+
 // A call and its echo, with what the bat makes of them. Only `parse_pair` builds one.
 pub type Pair {
   pub readonly call: Text,  // in gossip, this is what follows the mistake
   pub readonly is_gossip: Bool,
   pub readonly mood: Mood,
-  pub readonly echo: Text,
+  pub readonly echo: EchoText,
   pub readonly sound: Sound,    // the echo's
   pub readonly hope: Text,      // her misunderstanding, which rhymes with the call
   pub readonly mistake: Text?,  // what she believes from then on, as a clause of three beats
@@ -122,7 +125,7 @@ fn malformed(paragraph: Paragraph) -> StockError {
 fn parse_pair(paragraph: Paragraph, is_gossip: Bool = false) -> Pair {
   claim if succeeds { result.rings_true() }
 
-  [("call", line), (verb, echo), ("hope", hope), ..] = paragraph else fail malformed(paragraph)
+  [("call", line), (verb, answer), ("hope", hope), ..] = paragraph else fail malformed(paragraph)
   mood = Mood.from_name(verb) else fail malformed(paragraph)
   mistake: Text? = match paragraph[3..] {
     [] => none
@@ -134,9 +137,7 @@ fn parse_pair(paragraph: Paragraph, is_gossip: Bool = false) -> Pair {
   call = line.trim_prefix(mistake_slot)
   if is_gossip and not starts_with_pause(call) { fail malformed(paragraph) }
 
-  // Anything before its first letter would make it look farther away.
-  if not (echo.get(0) is some(first) and first.is_letter()) { fail StockError.false_echo(line) }
-
+  echo = EchoText.of(answer) else fail StockError.false_echo(line)
   spoken = if is_gossip { "The tractor is a tsar{call}" } else { call }
   {
     if not prosody.is_echo(words, spoken, echo) { fail StockError.false_echo(line) }
