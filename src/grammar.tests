@@ -91,6 +91,62 @@ test "each thing's couplet in the map scans and rhymes" {
   }
 }
 
+fn slots_in(template: Str) -> List<Text> {
+  names =
+    pieces(template).filter_map(piece => if piece is :named(name, _) { Text(name) } else { none })
+  Set.of(names).keys().sorted()
+}
+
+// For each rule that a night composes: the slots that it has to use, and the others that it's
+// given.
+const verse_rules: List<(Text, List<Text>, List<Text>)> = [
+  ("dusk", [], []),
+  ("near", ["name", "was", "where"], []),
+  ("far", ["name", "was", "where"], []),
+  ("memory", ["name", "was", "where"], []),
+  ("news", ["mistake", "name"], ["was", "where"]),
+  ("tangle", ["mistake", "other"], ["name", "was", "where"]),
+  ("again", ["mistake"], ["name", "was", "where"]),
+  ("spent", ["mistake"], ["name", "was", "where"]),
+  ("shy", ["name", "where"], ["was"]),
+  ("again-gone", ["mistake"], ["name", "was", "where"]),
+  ("spent-gone", ["mistake"], ["name", "was", "where"]),
+  ("dawn", [], []),
+  ("map-gone", ["mistake", "where"], ["name", "was"]),
+  ("map-unasked", ["name", "where"], ["was"]),
+]
+
+// A night only meets a few of the choices, and the test above skips whatever isn't a couplet.
+test "every choice of a verse's rule is a couplet, and brings back the mistakes that it's given" {
+  for (name, needed, spare) in verse_rules {
+    for text in rules[name].flat_map(choice => expansions(choice)) {
+      expect (text, text.count(" / ")) == (text, 1)
+      expect (text, slots_in(text).filter(slot => not spare.has(slot))) == (text, needed)
+    }
+  }
+
+  for thing in stock.things {
+    if not thing.pairs.is_empty() { expect slots_in(thing.map.join(" ")) == ["mistake", "where"] }
+  }
+}
+
+test "every other rule is a fragment that some rule uses" {
+  used = rules.values().flat_map(choices => choices.flat_map(choice => slots_in(choice)))
+  for name, _ in rules {
+    expect (name, used.has(name)) == (name, not verse_rules.any(rule => rule.0 == name))
+  }
+}
+
+// The proof that she only repeats her own mistakes is about the slots.
+test "no mistake is written into the verse itself" {
+  pairs = stock.dusk + stock.gossip + stock.dawn + stock.things.flat_map(thing => thing.all_pairs())
+  lines = rules.keys().flat_map(name => expansions("\{{name}}"))
+    + pairs.flat_map(pair => [pair.call, pair.hope])
+    + stock.things.flat_map(thing => thing.map + ["the {thing.name} {thing.was}"])
+  text = lines.join("\n").lower_ascii()
+  expect all_mistakes().filter(mistake => text.contains(mistake.lower_ascii())) == []
+}
+
 test "a slot takes a capital where it's written with one" {
   slots: Slots = Map.of_pairs([("where", "due north"), ("name", "tractor")])
   expect fill("\{Where}, the \{name}.", slots) == "Due north, the tractor."
