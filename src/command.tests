@@ -40,6 +40,8 @@ test "an empty line takes her round the whole barn, and then to dawn" (seed: Int
 }
 
 expect parse(each("?", "help"), Night(1)) == :help
+expect parse("above", Night(1)) == :face(:up) and parse("below", Night(1)) == :face(:down)
+expect parse("again", Night(1)) == :face(:north)
 expect parse("map", Night(1)) == :map
 expect parse(each("dawn", "quit"), Night(1)) == :dawn
 expect parse(each("12", "the", "north south", "é"), Night(1)) == :unknown

@@ -1,5 +1,8 @@
 // These run the real main on a simulated machine, with a simulated clock.
 import server/scenarios { run_command, start_command }
+import ./barn { Barn, Direction }
+import ./prosody
+import ./stock
 
 fn with_barn(scene: fn()) { scenarios.run(main, autostart: false, scene) }
 
@@ -70,5 +73,77 @@ test "dawn comes once, whether it's asked for, input ends or the hours run out" 
       expect text.count("\nDawn: her map\n") == 1 and text.count("\nDown: ") == visits_down
       expect (text.lines().last() else "").starts_with("     .")
     }
+  })
+}
+
+// Reads a night as a player would, from what was printed and not from the script.
+fn check_page(page: Str, barn: Barn) {
+  lines = page.lines()
+  var distance = 5, is_gone = false, heard = 0, sounds = Set<Text>()
+  for index, line in lines {
+    if line == "Dawn: her map" { (distance, is_gone) = (5, false) }
+    if barn.spots.first_where(spot => line.starts_with("{spot.direction.title}: ")) is some(spot) {
+      (distance, is_gone) = (spot.distance, spot.is_gone)
+      unit = if distance == 1 { "wingbeat" } else { "wingbeats" }
+      expect line == "{spot.direction.title}: the {spot.thing.name}, {distance} {unit} off"
+    }
+
+    if not line.starts_with("     .") { continue }
+    answer = line.trim_prefix("     .".repeat(distance) + "  ")
+    if is_gone {
+      expect heard >= 6 and answer.starts_with("_") and answer.trim_chars("_") == "."
+    } else {
+      expect answer[0].is_letter() and prosody.is_echo(stock.words, lines[index - 1], answer)
+      expect not sounds.has(stock.words.sound(answer))
+      sounds.add(stock.words.sound(answer))
+      heard += 1
+    }
+  }
+
+  expect heard >= 3
+}
+
+type Typed = direction(Direction) | enter | again | map | help | nonsense
+
+fn check_night(seed: Int, typed: [Typed]) {
+  var night = Night(seed), input = ""
+  for each in typed {
+    line = match each {
+      :direction(direction) => direction.short
+      :enter => ""
+      :again => "again"
+      :map => "map"
+      :help => "help"
+      :nonsense => "xyzzy"
+    }
+
+    input.add("{line}\n")
+    match command.parse(line, night) {
+      :face(direction) => if not night.is_over() { night.face(direction) }
+      :dawn => break
+      else => {}
+    }
+  }
+
+  night.end()
+  page = transcript("--quick --seed={seed}", input)
+  check_page(page, Barn(seed))
+
+  // Whatever came between them, the script's lines were each printed once, and in order.
+  written = night.script.lines.map(line => stage.text(line)).filter(line => not line.is_empty())
+  expect page.lines().filter(line => written.has(line)).map(line => Text(line)) == written
+}
+
+type Session = List<Typed> where it.size <= 16
+
+test "what's printed keeps the rules, whatever is typed" (seed: Int, typed: Session)
+    with scenarios {
+  with_barn(() => check_night(seed, typed))
+}
+
+test "what's printed keeps the rules through the longest night" with scenarios {
+  rounds = List.filled_by(45, turn => Typed.direction(Direction.all[turn % 10]))
+  with_barn(() => {
+    for seed in -5..5 { check_night(seed, rounds) }
   })
 }

@@ -139,3 +139,17 @@ test "the night runs from eight until six" {
   expect not played(1, List.filled(39, Direction.down)).is_over()
   expect played(1, List.filled(40, Direction.down)).is_over()
 }
+
+// Generated nights are mostly short, so they seldom use a thing up or tangle two mistakes.
+test "the longest night still scans, and repeats only mistakes that she has made" {
+  var night = Night(each(0..10))
+  for turn in 0..40 {
+    made = mistakes_made(night.script.lines)
+    repeated = mistakes_in(next_verse(edit night, Direction.all[turn % 10]))
+    expect repeated.all(mistake => made.has(mistake))
+    if turn >= 20 { expect not repeated.is_empty() }
+  }
+
+  night.end()
+  check_by_ear(night.script.lines)
+}
