@@ -189,17 +189,12 @@ pub proof fn Lexicon.lead_keeps_ending(self, lead: [u8], line: [u8]) {
   spec after = line[1..].map(byte => plain_byte(byte))
   prove line.map(byte => plain_byte(byte)) == line[..0] + [' '] + after
   prove (lead + line).map(byte => plain_byte(byte)) == before + [' '] + after
-  parts_join(before, ' ', after)
   parts_join([], ' ', after)
-  prove words_in(lead + line) == words_in(lead) + words_in(line)
   @earlier_words_keep_ending(words_in(lead), words_in(line))
 }
 
 proof fn Lexicon.earlier_words_keep_ending(self, earlier: [[u8]], words: [[u8]]) {
   claim @sound_of(earlier + words).ends_with(@sound_of(words))
 
-  if words.size > 0 {
-    @earlier_words_keep_ending(earlier, words[..words.size - 1])
-    prove (earlier + words)[..earlier.size + words.size - 1] == earlier + words[..words.size - 1]
-  }
+  if words.size > 0 { @earlier_words_keep_ending(earlier, words[..words.size - 1]) }
 }
