@@ -4,6 +4,8 @@
 - **Whose accent decides what a line's closing sound is?** The spec doesn't say. A pair has to work
   both in southern English and in General American, so the lexicon keeps every `r` and keeps apart
   the vowels that either accent keeps apart.
+- **How strictly should a line "scan aloud"?** It has to scan with no special emphasis. So "At my
+  age!" can't have its beat on "my", though a reader could put it there.
 - **What makes "by then you can hear the missing word" true, if you face a gone thing first?** She
   loses her nerve, and doesn't call there until six echoes have been heard.
 - **When is dawn?** When you ask for it, when input ends, or when the night's hours run out.
