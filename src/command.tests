@@ -54,3 +54,9 @@ test "a missing word is recognised once its blank has been left" {
   while parse("", night) is :face(direction) { night.face(direction) }
   expect gone.pairs().any(pair => parse(pair.echo, night) == :missing_word)
 }
+
+// A terminal sends the left arrow, Home and Shift-F2 as an escape that ends in a letter.
+test "a key, a number or a foreign word isn't taken for the command inside it" {
+  typed = each("\u{1b}[D", "\u{1b}[H", "\u{1b}[1;2Q", "right 3", "sí")
+  expect parse(typed, Night(1)) == :unknown
+}
