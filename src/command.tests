@@ -1,3 +1,5 @@
+import unicode
+
 test "a direction can be spelled in the usual ways" {
   typed =
     each("ne", "NE", " northeast ", "north east", "North-East", "face to the north east, please")
@@ -59,4 +61,27 @@ test "a missing word is recognised once its blank has been left" {
 test "a key, a number or a foreign word isn't taken for the command inside it" {
   typed = each("\u{1b}[D", "\u{1b}[H", "\u{1b}[1;2Q", "right 3", "sí")
   expect parse(typed, Night(1)) == :unknown
+}
+
+fn check_stray(night: Night, stray: Char) {
+  // This one stands for bytes that weren't text.
+  is_mark = unicode.is_punctuation_or_symbol(stray) and stray != '\u{fffd}'
+  if stray is 'a'..='z' | 'A'..='Z' | '\'' { return }
+  for (typed, meaning) in [("up{stray}", Command.face(:up)), ("{stray}dawn", :dawn)] {
+    expected = if is_mark or stray.is_space() { meaning } else { Command.unknown }
+    expect (typed, parse(typed, night)) == (typed, expected)
+  }
+}
+
+test "spaces and punctuation are all that she overlooks in a command" (stray: Char) {
+  check_stray(Night(1), stray)
+}
+
+test "she overlooks no control key, digit, accent or letter of a European alphabet" {
+  night = Night(1)
+  for code in 0..0x530 {
+    check_stray(night, Char.of(u32(code)) else panic("it's a character"))
+  }
+
+  check_stray(night, '\u{fffd}')
 }
