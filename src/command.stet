@@ -1,4 +1,5 @@
 // Understands what the player types.
+import unicode
 import ./barn { Direction }
 import ./lexicon
 import ./night { Night }
@@ -35,12 +36,21 @@ fn is_missing(word: Str, night: Night) -> Bool {
   })
 }
 
+// Splitting a line into words drops all but its English letters, so the rest has to be meaningless.
+// The left arrow key sends an escape and "[D", which isn't "d". U+FFFD is a byte that wasn't text.
+fn is_plain(char: Char) -> Bool {
+  char is 'a'..='z' | 'A'..='Z'
+    or char.is_space()
+    or (unicode.is_punctuation_or_symbol(char) and char != '\u{fffd}')
+}
+
 pub fn parse(line: Str, night: Night) -> Command {
   if line.is_blank() {
     return if her_choice(night) is some(next) { :face(next) } else { :dawn }
   }
 
   if line.trim() == "?" { return :help }
+  if not line.chars.all(is_plain) { return :unknown }
 
   // Joining the words makes "north east", "north-east" and "northeast" the same.
   word = lexicon.spellings(line).filter(each => not filler.has(each)).join("")

@@ -1,5 +1,3 @@
-import unicode
-
 test "a direction can be spelled in the usual ways" {
   typed =
     each("ne", "NE", " northeast ", "north east", "North-East", "face to the north east, please")
