@@ -47,6 +47,21 @@ test "she asks pardon for nonsense, and carries on" with scenarios {
   })
 }
 
+test "a line that's too long to have been typed is passed over, and the next is read"
+    with scenarios {
+  with_barn(() => {
+    for (size, pardons) in [(4095, 0), (4096, 1), (4097, 1), (200_000, 1)] {
+      line = "west".pad_start(size)
+      text = transcript("-q -s 1", "{line}\ndown\n")
+      expect (size, text.count("She begs your pardon")) == (size, pardons)
+      expect text.count("\nWest: ") == 1 - pardons and text.count("\nDown: ") == 1
+    }
+
+    unfinished = transcript("-q -s 1", "west".pad_start(200_000))
+    expect unfinished.count("She begs your pardon") == 1 and unfinished.contains("\nDawn: ")
+  })
+}
+
 test "the map loses a question mark for each thing that she asks" with scenarios {
   with_barn(() => {
     name = Night(1).barn.spot(:down).thing.name
