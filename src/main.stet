@@ -13,6 +13,10 @@ import ./stage
 claim never uses grammar.Composer.compose except [Night.compose]
 claim never uses grammar.fill except [Night.say_filled, Script.call]
 
+// No line is read into memory unless it's short enough to have been typed.
+claim before io.Reader.read_line(_, max_bytes) { max_bytes <= 4096 }
+claim never uses Stdin except [io.stdin, io.Reader.read_line]
+
 // A horseshoe bat questions an old barn, and the barn answers with the ends of her own words.
 data Options {
   seed: Int?,   // visit the barn that this number makes
