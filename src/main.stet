@@ -3,7 +3,7 @@ import cli
 import io
 import tasks
 import ./chart
-import ./command
+import ./command { Command }
 import ./grammar
 import ./night { Night }
 import ./script { Line, Script }
@@ -15,7 +15,7 @@ claim never uses grammar.fill except [Night.say_filled, Script.call]
 
 // No line is read into memory unless it's short enough to have been typed.
 claim before io.Reader.read_line(_, max_bytes) { max_bytes <= 4096 }
-claim never uses Stdin except [io.stdin, io.Reader.read_line]
+claim never uses Stdin except [io.stdin, io.Reader.read_line, skip_line]
 
 // A horseshoe bat questions an old barn, and the barn answers with the ends of her own words.
 data Options {
@@ -27,6 +27,27 @@ Options is cli.Cli { seed as "-s --seed N", quick as "-q --quick" }
 
 // A fresh seed is short, so that it's easy to type again.
 const fresh_seeds = 100_000
+
+// A terminal takes no more than this, counting the newline.
+const max_line_bytes = 4096
+
+// Throws the rest of a line away, a buffer at a time.
+fn skip_line(edit input: io.Reader) {
+  while input.fill(1) > 0 {
+    newline = input.buffered().find('\n')
+    input.skip(newline.map(at => at + 1) else input.buffered().size)
+    if newline is not none { return }
+  }
+}
+
+fn read_command(edit input: io.Reader, night: Night) -> Command {
+  line = input.read_line(max_line_bytes) catch io.Error { reason: :too_large, .. } {
+    skip_line(edit input)
+    return :unknown
+  }
+
+  if line is some(typed) { command.parse(typed.utf8_lossy(), night) } else { :dawn }
+}
 
 fn perform(lines: [Line], is_quick: Bool) {
   // Each line is printed once, in order, and nothing else is.
@@ -46,9 +67,8 @@ fn play(seed: Int, is_quick: Bool) {
 
   while not night.is_over() {
     Console.print("\n{chart.prompt(night)}")
-    line = input.read_line() else break
     performed = night.script.lines.size
-    match command.parse(line.utf8_lossy(), night) {
+    match read_command(edit input, night) {
       :face(direction) => night.face(direction)
       :map => Console.print("\n{chart.draw(night)}")
       :help => Console.print("\n{command.help}")
