@@ -109,3 +109,16 @@ test "each answer leads to a mistake of its own, about that thing" {
     }
   }
 }
+
+test "each pair works as a southern English reader says it" {
+  southern = sounds_file
+    .replace("amok=əˈmʌk", "amok=əˈmɒk")
+    .replace("aristocrats=əˈrɪstəkræts", "aristocrats=ˈærɪstəkræts")
+    .replace("perfume=pərˈfjum", "perfume=ˈpɜrfjum")
+  reader = Lexicon(southern, stresses_file, weights_file)
+  broken = things.flat_map(thing => thing.all_pairs()).filter(pair => {
+    not ({ prosody.is_echo(reader, pair.call, pair.echo) } catch _ { false })
+  })
+
+  expect broken.map(pair => pair.call) == []
+}
