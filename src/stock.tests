@@ -122,3 +122,41 @@ test "each pair works as a southern English reader says it" {
 
   expect broken.map(pair => pair.call) == []
 }
+
+// Southern English and General American put the stress, or a syllable, in different places here.
+const stressed_differently = """
+  address adult advertisement aluminium aristocrat ballet baton beret brochure buffet cafe
+  caffeine chalet chauffeur cigarette cliche controversy croissant debris debut detour dictate donate
+  duvet fiance frustrate garage gateau gourmet harass laboratory locate magazine massage migrate
+  moustache narrate perfume premier research rotate sachet salon sorbet translate vaccine vibrate
+  weekend
+  """
+
+// And here they differ in a sound, in a way that the lexicon has no letter for.
+const said_differently = """
+  amok anti ate basil been buoy clerk depot derby docile dynasty either fertile figure fillet fragile
+  from futile herb hostile leisure lever lieutenant missile mobile neither niche of pasta privacy
+  process progress route schedule shone sloth sterile tomato vase vitamin was what
+  wrath yoghurt zebra
+  """
+
+// The lexicon has one entry for each word, so verse can only rely on what the two accents share.
+test "no line's beat or echo depends on a word that the two accents say differently" {
+  var unsafe = List<Text>()
+  for stem in stressed_differently.words() {
+    unsafe += ["{stem}", "{stem}s"].filter(
+      form => {
+        _ = words.word(form)
+        true
+      } catch _ {
+        false
+      }
+    )
+  }
+
+  for stem in said_differently.words() {
+    unsafe += ["{stem}", "{stem}s"].filter(form => not words.closing_sound(form).is_empty())
+  }
+
+  expect unsafe == []
+}
