@@ -110,19 +110,6 @@ test "each answer leads to a mistake of its own, about that thing" {
   }
 }
 
-test "each pair works as a southern English reader says it" {
-  southern = sounds_file
-    .replace("amok=əˈmʌk", "amok=əˈmɒk")
-    .replace("aristocrats=əˈrɪstəkræts", "aristocrats=ˈærɪstəkræts")
-    .replace("perfume=pərˈfjum", "perfume=ˈpɜrfjum")
-  reader = Lexicon(southern, stresses_file, weights_file)
-  broken = things.flat_map(thing => thing.all_pairs()).filter(pair => {
-    not ({ prosody.is_echo(reader, pair.call, pair.echo) } catch _ { false })
-  })
-
-  expect broken.map(pair => pair.call) == []
-}
-
 // Southern English and General American put the stress, or a syllable, in different places here.
 const stressed_differently = """
   address adult advertisement aluminium aristocrat ballet baton beret brochure buffet cafe
@@ -140,23 +127,18 @@ const said_differently = """
   wrath yoghurt zebra
   """
 
+fn with_plurals(stems: Str) -> List<Text> {
+  stems.words().list().flat_map(stem => ["{stem}", "{stem}s"])
+}
+
+fn is_listed(spelling: Str) -> Bool {
+  _ = words.word(spelling) catch lexicon.LexiconError(_) { return false }
+  true
+}
+
 // The lexicon has one entry for each word, so verse can only rely on what the two accents share.
 test "no line's beat or echo depends on a word that the two accents say differently" {
-  var unsafe = List<Text>()
-  for stem in stressed_differently.words() {
-    unsafe += ["{stem}", "{stem}s"].filter(
-      form => {
-        _ = words.word(form)
-        true
-      } catch _ {
-        false
-      }
-    )
-  }
-
-  for stem in said_differently.words() {
-    unsafe += ["{stem}", "{stem}s"].filter(form => not words.closing_sound(form).is_empty())
-  }
-
+  unsafe = with_plurals(stressed_differently).filter(is_listed)
+    + with_plurals(said_differently).filter(word => not words.closing_sound(word).is_empty())
   expect unsafe == []
 }

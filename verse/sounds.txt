@@ -5,15 +5,15 @@
 aboard=əˈbɔrd about=əˈbaʊt above=əˈbʌv ache=eɪk acrobats=ˈækrəbæts across=əˈkrɒs act=ækt adder=ˈædər
 admire=ədˈmaɪr admired=ədˈmaɪrd affair=əˈfɛr afraid=əˈfreɪd again=əˈgɛn age=eɪdʒ ago=əˈgoʊ
 agree=əˈgri ain't=eɪnt air=ɛr ale=eɪl all=ɔl alone=əˈloʊn along=əˈlɒŋ aloof=əˈluf amiss=əˈmɪs
-amok=əˈmʌk ape=eɪp appear=əˈpɪr appetite=ˈæpɪtaɪt approach=əˈproʊtʃ aristocrats=əˈrɪstəkræts arm=ɑrm
+amuck=əˈmʌk ape=eɪp appear=əˈpɪr appetite=ˈæpɪtaɪt approach=əˈproʊtʃ arm=ɑrm
 arose=əˈroʊz ash=æʃ aspire=əˈspaɪr assault=əˈsɔlt attired=əˈtaɪrd avoid=əˈvɔɪd await=əˈweɪt
 awake=əˈweɪk away=əˈweɪ axe=æks
 
 back=bæk bait=beɪt bake=beɪk bats=bæts befell=bɪˈfɛl before=bɪˈfɔr begin=bɪˈgɪn believe=bɪˈliv
 bell=bɛl bend=bɛnd beneath=bɪˈniθ benign=bɪˈnaɪn best=bɛst bestow=bɪˈstoʊ bestowed=bɪˈstoʊd better=ˈbɛtər
-beyond=biˈjɒnd big=bɪg bird=bɜrd bit=bɪt blame=bleɪm blast=blɑst bliss=blɪs bloom=blum bored=bɔrd
+beyond=biˈjɒnd big=bɪg bird=bɜrd bit=bɪt blame=bleɪm blast=blɑst blaze=bleɪz bliss=blɪs bloom=blum bored=bɔrd
 born=bɔrn borne=bɔrn bow=baʊ brag=bræg brain=breɪn brake=breɪk bravo=brɑˈvoʊ bright=braɪt broom=brum
-built=bɪlt bulletin=ˈbʊlətɪn bunk=bʌŋk bye=baɪ
+built=bɪlt bulletin=ˈbʊlətɪn bunk=bʌŋk bureaucrats=ˈbjʊrəkræts bye=baɪ
 
 call=kɔl can=kæn care=kɛr career=kəˈrɪr cats=kæts cattle=ˈkætəl cause=kɔz celebrate=ˈsɛlɪbreɪt
 champagne=ʃæmˈpeɪn chap=tʃæp charm=tʃɑrm chart=tʃɑrt chatter=ˈtʃætər cheery=ˈtʃɪri cheese=tʃiz
@@ -38,7 +38,7 @@ face=feɪs fact=fækt fail=feɪl fair=fɛr far=fɑr farm=fɑrm fast=fɑst fault=
 fell=fɛl fill=fɪl fine=faɪn flame=fleɪm flash=flæʃ flatter=ˈflætər flecked=flɛkt flew=flu
 flicker=ˈflɪkər flight=flaɪt flit=flɪt floor=flɔr flown=floʊn flue=flu fly=flaɪ flying=ˈflaɪɪŋ folk=foʊk
 folks=foʊks food=fud forgot=fərˈgɒt fort=fɔrt found=faʊnd four=fɔr frank=fræŋk frayed=freɪd
-fret=frɛt friend=frɛnd frill=frɪl frost=frɒst froze=froʊz frump=frʌmp fume=fjum fur=fɜr fuss=fʌs
+fret=frɛt friend=frɛnd frill=frɪl frost=frɒst froze=froʊz frump=frʌmp fur=fɜr fuss=fʌs
 
 gain=geɪn gale=geɪl gin=dʒɪn glad=glæd gladder=ˈglædər glitter=ˈglɪtər gloss=glɒs glossed=glɒst
 glove=glʌv glow=gloʊ go=goʊ goes=goʊz gold=goʊld gone=gɒn grace=greɪs grand=grænd grape=greɪp
@@ -59,7 +59,7 @@ jest=dʒɛst jill=dʒɪl job=dʒɒb joint=dʒɔɪnt jump=dʒʌmp
 keeping=ˈkipɪŋ key=ki kill=kɪl knack=næk knees=niz knew=nju knot=nɒt know=noʊ knowing=ˈnoʊɪŋ
 known=noʊn knows=noʊz
 
-ladder=ˈlædər lame=leɪm last=lɑst late=leɪt latter=ˈlætər laws=lɔz lay=leɪ leak=lik lean=lin
+ladder=ˈlædər lame=leɪm last=lɑst late=leɪt latter=ˈlætər laws=lɔz lay=leɪ laze=leɪz leak=lik lean=lin
 learn=lɜrn leave=liv left=lɛft lent=lɛnt less=lɛs lewd=lud lice=laɪs lie=laɪ lies=laɪz line=laɪn
 liquor=ˈlɪkər list=lɪst lit=lɪt litter=ˈlɪtər load=loʊd loan=loʊn lock=lɒk lonely=ˈloʊnli long=lɒŋ
 look=lʊk loom=lum lord=lɔrd lost=lɒst loud=laʊd lout=laʊt love=lʌv low=loʊ luck=lʌk lullaby=ˈlʌləbaɪ
@@ -80,10 +80,10 @@ ooze=uz origin=ˈɒrɪdʒɪn ouch=aʊtʃ ought=ɔt out=aʊt outsider=aʊtˈsaɪd
 own=oʊn
 
 packed=pækt page=peɪdʒ pain=peɪn paint=peɪnt panache=pəˈnæʃ park=pɑrk pecked=pɛkt peeking=ˈpikɪŋ
-peer=pɪr pence=pɛns penned=pɛnd pension=ˈpɛnʃən perceive=pərˈsiv perfume=pərˈfjum persuade=pərˈsweɪd
+peer=pɪr pence=pɛns penned=pɛnd pension=ˈpɛnʃən perceive=pərˈsiv persuade=pərˈsweɪd
 petticoats=ˈpɛtikoʊts pick=pɪk pie=paɪ pinch=pɪntʃ pine=paɪn pipe=paɪp place=pleɪs plain=pleɪn
 plan=plæn plate=pleɪt please=pliz plot=plɒt plump=plʌmp point=pɔɪnt poke=poʊk polite=pəˈlaɪt
-pond=pɒnd pooh=pu port=pɔrt pose=poʊz pot=pɒt potty=ˈpɒti pound=paʊnd pout=paʊt prattle=ˈprætəl
+pond=pɒnd pooh=pu port=pɔrt pose=poʊz pot=pɒt potty=ˈpɒti pound=paʊnd pout=paʊt praise=preɪz prattle=ˈprætəl
 pray=preɪ prefer=prɪˈfɜr pressed=prɛst presume=prɪˈzum pretence=prɪˈtɛns prey=preɪ price=praɪs
 pride=praɪd prime=praɪm proof=pruf proud=praʊd public=ˈpʌblɪk pump=pʌmp pyre=paɪr
 

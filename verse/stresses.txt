@@ -2,7 +2,7 @@
 
 / a acts ah aim am an and are arms as ask asked at ay bad badge bail baked ball bar bard barn barred
 / bat bath be beam bear beasts beats beau been beer bells bess bet birds blew blink blow board boat
-/ book booked books boom both bought box boy boys brass brave breathe bride bring broke brooch brook
+/ book booked books boom both bought box boy boys brass brave bride bring broke brooch brook
 / burrs but by cake cakes calf called calls calm came camp can't card cards cart catch caught chairs
 / cheers chef chest churn churn's claim clause clear cleared climb close cock comb comes cook cool
 / couch could count coup court cracks crowd crown cruise crumb cup curl d'you damp dance dare dawn
@@ -14,7 +14,7 @@
 / hands hang harp has hat hats have he he's head health held hens her here's hers him hip his hold
 / holds home hoot hope hoped hounds hour hours how how's huff hug hum hurt hush hushed hymn hymns
 / i'd i'll i'm i've if is it's its jack jam jazz join joined joints joust joy jumped just keen keep
-/ keeps kept kilt kilts kind king kiss kissed knight lack lake laugh law lawns lead leaned lear
+/ keeps kept kilt kilts kind king kiss kissed knight lace lack lake laugh law lawns lead leaned lear
 / learned least leaves led leek legs let lick like liked likes lips live lives lode loft longs
 / looked lose lot loves lunch lute lutes main make makes mall map maps march marked maud means meet
 / men mere might mile milk mind minds months moths mouse much mum muse must my nail napped need
@@ -53,7 +53,7 @@
 /x lady lady's lantern lantern's latest latte lawyer leaking learning lemon letter letters letting
 /x licence linen lion listen little livelong living llama lodging london longing looking losing
 /x lovely lucky major making mangle mangle's manner's manners many mapping married massey's master
-/x meadows memoirs mermaid merry midges minstrel mirror mirror's misted mister modern moment monday
+/x meadows memoirs merits mermaid merry midges minstrel mirror mirror's misted mister modern moment monday
 /x mountain mousetrap mousetrap's moving mustn't myra nearly neighbour newly nicely nicer nighties
 /x noble nobly nodding nosebag nosy noted nothing notion offers oilskin oilskin's oldest onions
 /x organ organ's others packing palace papers pardon paris party pencil penthouse people perfect
@@ -76,7 +76,7 @@ x/ abroad against ahead allowed although amen amid around asleep astride become 
 x/ between cadiz command congrats cravat degrees delights dessert disguised forgive indoors itself
 x/ lapels myself okay peking perhaps proposed reveal surprise throughout towards unique upon without
 
-/xx acrobat apricot beautiful copying delicate difficult family glorious handsomely hundredweight
+/xx acrobat apricot beautiful copying difficult family glorious handsomely hundredweight
 /xx opera principal probably raspberries sausages studying swivelling tournaments villagers
 /xx watertight wintering
 

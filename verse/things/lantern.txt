@@ -29,10 +29,10 @@ complain   Oil.
 hope       In oils! A portrait! Mind it doesn't spoil.
 mistake    the lantern paints in oils
 
-call       You breathe, I'm sure, a delicate perfume.
-contradict Fume.
-hope       For whom? For me? Too kind! It fills the room.
-mistake    the lantern bought me scent
+call       What do you do all day? I'm sure you blaze.
+contradict Laze.
+hope       Make lace! By hand! That merits every praise.
+mistake    the lantern's making lace
 
 call       I hear it's quite spectacular, your flame.
 contradict Lame.

@@ -9,7 +9,7 @@ complain   Hoarse.
 hope       A horse! You ride! With hounds and all, of course.
 mistake    the organ rides to hounds
 
-call       Who rents your pipes? A few aristocrats?
+call       Who rents your pipes? Some quiet bureaucrats?
 confess    Rats.
 hope       Congrats? To me? You're very kind to bats.
 mistake    the organ's proud of me

@@ -24,7 +24,7 @@ complain   Itch.
 hope       An itch to travel! Paris? Venice? Which?
 mistake    the pitchfork's off to France
 
-call       What do you fling about, when run amok?
+call       What do you fling about, when run amuck?
 confess    Muck.
 hope       And where there's muck there's brass! What splendid luck.
 mistake    the pitchfork's made of gold
