@@ -44,6 +44,17 @@ test "a heavy short word can't steal the beat from a light one" {
   }
 }
 
+test "a line that needs special emphasis on a short word stumbles" {
+  line = each(
+    "Due north of me, the tractor, like last year.",
+    "To give the poor old tractor some more thought.",
+    "Due north of me, the tractor. I'm too shy.",
+    "The tractor is a tsar, as I now know.",
+    "What are you hiding in, that I can't spy?",
+  )
+  expect scan(stock.words, line) fails Stumble.off_the_beat(_)
+}
+
 test "a heavy short word can fall between two real beats, or beside a pause" {
   line = each(
     "Amen! How very pious, dear old friend.",
