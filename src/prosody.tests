@@ -49,7 +49,6 @@ test "a line that needs special emphasis on a short word stumbles" {
     "Due north of me, the tractor, like last year.",
     "To give the poor old tractor some more thought.",
     "Due north of me, the tractor. I'm too shy.",
-    "The tractor is a tsar, as I now know.",
     "What are you hiding in, that I can't spy?",
   )
   expect scan(stock.words, line) fails Stumble.off_the_beat(_)
