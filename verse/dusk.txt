@@ -16,7 +16,7 @@ call       Dear barn, how snug you are tonight, and cheery!
 contradict Eerie.
 hope       He calls me "dearie"! Now I'm not so weary.
 
-call       What did the gales do to your winter store?
+call       What did the blizzards do to all your store?
 complain   Tore.
 hope       A tour! You'll give me one? Of every floor?
 

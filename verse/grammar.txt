@@ -76,8 +76,8 @@ eve
 # She turns to a thing, with her head full of another.
 news
   {Mistake}! I can't keep still. / I'll tell the {name}. Yes, I think I will.
-  {Mistake}, and, if that's so, / The {name} will be simply wild to know.
-  Now that {mistake}, I ought / To give the poor old {name} some more thought.
+  {Mistake}. If that is so, / The {name} will be simply wild to know.
+  Now that {mistake}, I ought / To give the poor old {name} further thought.
   I hear {mistake}. Who knows / What news the {name} has? I tune my nose.
   {Mistake}! Well, well. And now / I give the {name} my politest bow.
   They say {mistake}. (I do.) / Perhaps the {name} has some good news too.
@@ -93,7 +93,7 @@ tangle
 
 # She goes back to a thing, believing what she made of it last time.
 again
-  {Mistake}, as I now know. / I'll just go back and say one more hello.
+  {Mistake}, I'm proud to know. / I'll just go back and say one more hello.
   {Mistake}! One can't ignore / A friend like that. I turn, and ask some more.
   I know {mistake}, but still / I haven't, as to details, had my fill.
   {Mistake}. It told me so. / And so, {where}, once more I go.
@@ -106,7 +106,7 @@ spent
 
 # She faces a thing that has gone, before she has heard enough to bear it.
 shy
-  {Where}, the {name}. I'm too shy. / I'll warm my nose on others, then I'll try.
+  {Where}, the {name}. Now I'm shy. / I'll warm my nose on others, then I'll try.
   {Where}, the {name}. Not just yet. / It's very quiet there. I shall not fret.
   {Where}, the {name}, dear to me. / I'll ask some others first, and then we'll see.
 
@@ -136,7 +136,7 @@ map-gone
 map-unasked
   {Where}, the {name}, I presume. / I never asked, but I have left it room.
   {Where}, the {name}, as before. / I took it all on trust, and asked no more.
-  {Where}, the {name}, like last year. / I've copied it, and hope it's really here.
+  {Where}, the {name}, never fear. / I've copied it, and hope it's really here.
   {Where}, the {name}, at a guess, / And, if I'd asked, it would have told me yes.
   {Where}, the {name}, I should say. / It's not the sort of thing that goes away.
   {Where}, the {name}, so I think. / I've done that bit in pencil, not in ink.

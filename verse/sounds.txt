@@ -34,7 +34,7 @@ ear=ɪr eat=it eaten=ˈitən eerie=ˈɪri effect=ɪˈfɛkt ember=ˈɛmbər emplo
 endear=ɪnˈdɪr enough=ɪˈnʌf erred=ɜrd esteem=ɪˈstim eton=ˈitən eve=iv expect=ɪkˈspɛkt
 explain=ɪkˈspleɪn explode=ɪkˈsploʊd expound=ɪkˈspaʊnd eye=aɪ
 
-face=feɪs fact=fækt fail=feɪl fair=fɛr far=fɑr farm=fɑrm fast=fɑst fault=fɔlt feel=fil feet=fit
+face=feɪs fact=fækt fail=feɪl fair=fɛr far=fɑr farm=fɑrm fast=fɑst fault=fɔlt fear=fɪr feel=fil feet=fit
 fell=fɛl fill=fɪl fine=faɪn flame=fleɪm flash=flæʃ flatter=ˈflætər flecked=flɛkt flew=flu
 flicker=ˈflɪkər flight=flaɪt flit=flɪt floor=flɔr flown=floʊn flue=flu fly=flaɪ flying=ˈflaɪɪŋ folk=foʊk
 folks=foʊks food=fud forgot=fərˈgɒt fort=fɔrt found=faʊnd four=fɔr frank=fræŋk frayed=freɪd

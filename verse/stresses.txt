@@ -9,7 +9,7 @@
 / day's days de deaf did dig dims dine dines djinn does don't dotes draught draughts drawn draws
 / dread dreamed dress drinks drip drips drive dropped due dusk each earn earned ears east eight
 / feared feasts feat fed feed felt fetch fete few fifth fills find fir first five fixed fleet flies
-/ fling fold fond foot for fore france free french fresh friends fringe from full fun gales gate get
+/ fling fold fond foot for fore france free french fresh friends fringe from full fun gate get
 / gets gift girl give glint gnats golf gong good got grants green greens grey guest guests hair half
 / hands hang harp has hat hats have he he's head health held hens her here's hers him hip his hold
 / holds home hoot hope hoped hounds hour hours how how's huff hug hum hurt hush hushed hymn hymns
@@ -38,7 +38,7 @@
 / your yours zoo
 
 /x also always ancient answer anvil anvil's any apple april artists autumn baby barrel barrel's
-/x barrow barrow's bedtime being bellows bitter blackbird's blacksmith blinking boarding boating
+/x barrow barrow's bedtime being bellows bitter blackbird's blacksmith blinking blizzards boarding boating
 /x bookworm breathing brewing brilliant bringing bucket bucket's business buying callers camping
 /x cannot carriage carry catching chatted cheerful choices christmas chutney cobweb's coffee combing
 /x coming common copied costly cottage counting country courting cousin cover cradle cradle's
@@ -46,7 +46,7 @@
 /x drama drawing dreadful dreaming drier driest dungheap dungheap's early earning easy echoes either
 /x elbows empty evening ever every fallen fancies farmer farmer's fashion fathom favour feeling
 /x feelings fellow fetching figure finely finest fingers firmly fledglings fluttered folded follow fortune
-/x freckles friendly fully furry future gallon galloped gentle gently getting giving gladly going
+/x freckles friendly fully furry further future gallon galloped gentle gently getting giving gladly going
 /x golden grindstone grindstone's gritty hadn't hammer handle handle's handsome hanging happened
 /x happens happy hardly harvest haven't having headway heaven hiding highly highness honour's
 /x horse's hostess houses humming hungry idling isn't jolly kindest knitting lacy ladder's ladies
@@ -59,7 +59,7 @@
 /x organ organ's others packing palace papers pardon paris party pencil penthouse people perfect
 /x pester piglet piglet's pious pitchfork pitchfork's planning playing plenty pockets poems poet
 /x poets polished polka pony pony's portrait posing pouring puddle puddle's puppies question quiet
-/x rafter rafter's ragtime rather reading really reason resting richer rightly ripping rising river
+/x rafter rafter's ragtime rather reading really reason resting richer rightly ripping rises rising river
 /x robbing rocking rooster rooster's rouble rubies running russian saddle saddle's sailor saving
 /x saying scarecrow scarecrow's seaside secret selling sermons sewing shakespeare shaving sheepdog
 /x sheepdog's sherry shipwreck shoulder showers shrugging sickle sickle's sighing silence silver

@@ -9,7 +9,7 @@ confess    Reek.
 hope       Eureka! Just the word I came to seek.
 mistake    the dungheap's speaking Greek
 
-call       What is it that you give off? Self-esteem?
+call       What rises from you, dear? Your self-esteem?
 confess    Steam.
 hope       A Turkish bath! It's always been my dream.
 mistake    the dungheap runs a spa

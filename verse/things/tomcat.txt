@@ -6,7 +6,7 @@ map        {Mistake}. I'll spread the tale.
 
 call       Dear tomcat, what's that cough? Would you prefer...
 complain   Fur.
-hope       A fir! For Christmas! You're too early, sir.
+hope       A fir! For Christmas! Rather early, sir.
 mistake    the tomcat's bought a tree
 
 call       What's on your whiskers? Tell me, or I'll scream.

@@ -7,12 +7,12 @@ missing    Eaten.
 hope       No word. He must be boarding, then, at Eton.
 mistake    the turkey's gone to school
 
-call       What are you hiding in, that I can't spy?
+call       What are you hiding in? I cannot spy.
 missing    Pie.
 hope       It's hide-and-seek. He always has been shy.
 mistake    the turkey's only shy
 
-call       And where were you invited? To what spot?
+call       And where were you invited? Name the spot.
 missing    Pot.
 hope       No answer. Somewhere nice, I hope, and hot.
 mistake    the turkey's somewhere warm
