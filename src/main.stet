@@ -1,7 +1,6 @@
 // Reads the player's lines, and performs the night's script as it grows.
 import cli
 import io
-import tasks
 import ./chart
 import ./command { Command }
 import ./grammar
@@ -49,17 +48,29 @@ fn read_command(edit input: io.Reader, night: Night) -> Command {
   if line is some(typed) { command.parse(typed.utf8_lossy(), night) } else { :dawn }
 }
 
+fn perform_line(line: Line, is_quick: Bool) {
+  claim io.printed() == "{stage.text(line)}\n".bytes
+  claim before Console.print(_) { is_quick or Timer.sleep(stage.pause_before(line)) called }
+
+  if not is_quick { _ = Timer.sleep(stage.pause_before(line)) }
+  Console.print(stage.text(line))
+}
+
 fn perform(lines: [Line], is_quick: Bool) {
   // Each line is printed once, in order, and nothing else is.
   claim io.printed() == lines.flat_map(line => "{stage.text(line)}\n".bytes)
 
-  for line in lines {
-    if not is_quick { _ = tasks.sleep(stage.pause_before(line)) }
-    Console.print(stage.text(line))
-  }
+  // Each comes after its pause.
+  claim never uses Console except [perform_line]
+  claim before perform_line(_, is_hurried) { is_hurried == is_quick }
+
+  for line in lines { perform_line(line, is_quick) }
 }
 
 fn play(seed: Int, is_quick: Bool) {
+  // No part of the night skips its pauses, unless all of it does.
+  claim before perform(_, is_hurried) { is_hurried == is_quick }
+
   var night = Night(seed), input = io.stdin()
   Console.print("WHAT THE BARN SAID BACK (seed {seed})")
   perform(night.script.lines, is_quick)

@@ -1,4 +1,5 @@
 // These run the real main on a simulated machine, with a simulated clock.
+import tasks
 import server/scenarios { run_command, start_command }
 import ./barn { Barn, Direction }
 import ./prosody
@@ -37,6 +38,17 @@ test "an echo is held back for as long as its distance takes" with scenarios {
       expect lines.lines()[5].starts_with("     .".repeat(spot.distance))
       _ = tasks.sleep(1m)
     }
+  })
+}
+
+test "dusk and dawn wait for their echoes too" with scenarios {
+  with_barn(() => {
+    start = Clock.monotonic()
+    expect run_command("--seed 1", input: "dawn\n").exit_code == 0
+
+    // There are 30 lines of verse, and three echoes from five wingbeats off.
+    expected = 250ms * 30 + 1100ms * 3
+    expect expected <= Clock.monotonic() - start < expected + 200ms
   })
 }
 
