@@ -47,10 +47,14 @@ spec fn Night.can_hear(self, spot: Spot) -> Bool {
 }
 
 // A thing that has gone never answers, and one that's there never leaves a blank. Either way, the
-// echo comes from where the thing belongs, and there's one at least if it has any left.
+// echo comes from where the thing belongs, and there's one at least if it has any left. It's one of
+// the thing's own, or gossip, and never another thing's.
 spec fn Night.has_called_to(self, spot: Spot, before: Night) -> Bool {
   @follows(before, spot.distance, is_blank: spot.is_gone)
     and (not before.can_hear(spot) or @script.echoes().size > before.script.echoes().size)
+    and every echo in @script.echoes()[before.script.echoes().size..] {
+      spot.pairs().has(echo.pair) or stock.gossip.has(echo.pair)
+    }
 }
 
 // She wakes, and greets the barn.
@@ -246,6 +250,10 @@ fn Night.question_twice(edit self, spot: Spot) {
 pub fn Night.end(edit self) {
   claim @barn == old @barn
   claim @follows(old self, barn_distance, is_blank: false)
+
+  // There's one more echo, the barn's own, and nothing comes after it.
+  claim @script.echoes().size == (old @script).echoes().size + 1
+  claim @script.lines.last() is some(:echo(last)) and stock.dawn.has(last.pair)
 
   @script.begin("Dawn: her map")
   @compose("dawn", Map())

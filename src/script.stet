@@ -96,6 +96,7 @@ pub fn Script.allows(self, echo: Echo) -> Bool {
 // Sets a new verse apart from the one before.
 pub fn Script.begin(edit self, heading: Str) {
   claim @extends(old self, [])
+  claim @lines[(old @lines).size..] is [:gap, :heading(text)] and text == heading
 
   @lines.push(:gap)
   @lines.push(:heading(heading))
@@ -103,18 +104,21 @@ pub fn Script.begin(edit self, heading: Str) {
 
 pub fn Script.break_stanza(edit self) {
   claim @extends(old self, [])
+  claim @lines[(old @lines).size..] is [:gap]
 
   @lines.push(:gap)
 }
 
 pub fn Script.remark(edit self, aside: Str) {
   claim @extends(old self, [])
+  claim @lines[(old @lines).size..] is [:aside(text)] and text == aside
 
   @lines.push(:aside(aside))
 }
 
 pub fn Script.say(edit self, verse: [Text]) {
   claim @extends(old self, [])
+  claim @lines[(old @lines).size..] == verse.map(line => Line.verse(line))
 
   for line in verse { @lines.push(:verse(line)) }
 }
@@ -123,6 +127,7 @@ pub fn Script.say(edit self, verse: [Text]) {
 pub fn Script.call(edit self, take echo: Echo, slots: Slots) {
   proved require @allows(echo) and @accounts_for(slots)
   claim @extends(old self, [old echo])
+  claim @lines.last() is some(:echo(last)) and last == old echo
 
   // The build has checked every pair, but the stock is too large for a proof to look inside.
   if not echo.pair.has_true_echo() { panic("the build refuses a false echo") }
