@@ -32,18 +32,34 @@ fn repertoire(thing: Thing, is_gone: Bool) -> [Pair] {
 pub fn Spot.pairs(self) -> [Pair] { repertoire(@thing, @is_gone) }
 
 pub type Barn { pub readonly spots: List<Spot> } where spots.size == spot_count
+  // No two things are equally far.
+  claim every far: Int { @spots.count(spot => spot.distance == far) <= 1 }
+
+  // Three have gone, and the floor's isn't one of them.
+  claim @spots.count(spot => spot.is_gone) == 3
+  claim every spot in @spots { not (spot.is_gone and spot.direction == :down) }
 
 pub fn Barn.new(seed: Int) -> Barn {
   var rng = random.stream(seed, 0)
   var unplaced = List.filled_by(stock.things.size, index => index)
   var distances = List.filled_by(spot_count, index => Distance(index + 1))
   var directions = copy Direction.all[..]
+  prove distances == [1, 2, 3, 4, 5, 6, 7, 8, 9, 10]
+  prove every far: Int { distances.count(each => each == far) <= 1 }
+  prove directions.count(each => each.level != :floor) == 9
   rng.shuffle(edit unplaced)
   rng.shuffle(edit distances)
   rng.shuffle(edit directions)
 
   var spots = List<Spot>()
   for index, direction in directions {
+    invariant every far: Int {
+      spots.count(spot => spot.distance == far) == distances[..index].count(each => each == far)
+    }
+
+    invariant spots.count(spot => spot.is_gone)
+      == min(gone_count, directions[..index].count(each => each.level != :floor))
+
     // Nothing on the floor is ever gone, so the next direction takes that turn.
     is_gone = direction.level != :floor and spots.count(spot => spot.is_gone) < gone_count
     found = unplaced.find_where(each => fits(stock.things[each], direction, is_gone))
