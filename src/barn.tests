@@ -26,3 +26,16 @@ test "three things have gone, and only they leave blanks" (seed: Int) {
     expect spot.pairs().all(pair => (pair.mood == :missing) == spot.is_gone)
   }
 }
+
+test "verse calls each direction by its own name" {
+  for direction in Direction.all {
+    word = match direction {
+      :up => "above"
+      :down => "below"
+      else => direction.title.lower_ascii()
+    }
+
+    expect direction.phrase.words().has(word)
+    expect direction.title.lower_ascii().replace("-", "") == direction.name
+  }
+}

@@ -153,3 +153,49 @@ test "the longest night still scans, and repeats only mistakes that she has made
   night.end()
   check_by_ear(night.script.lines)
 }
+
+// Whether the grammar's rule can compose this couplet about the spot, with some mistake about it.
+fn is_from(rule: Str, couplet: [Text], spot: Spot) -> Bool {
+  var composer = Composer(random.new(0)), slots = slots_for(spot)
+  for mistake in spot.pairs().filter_map(pair => pair.mistake) {
+    slots["mistake"] = mistake
+    for _ in 0..10 {
+      if composer.compose(rule, slots) == couplet { return true }
+    }
+  }
+
+  false
+}
+
+test "she remembers each thing as it was, and calls it near or far only if it is" {
+  seed = each(0..20)
+  for spot in Barn(seed).spots {
+    var night = Night(seed)
+    opening = spoken(next_verse(edit night, spot.direction))[..2].join(" ").lower_ascii()
+    expect opening.starts_with("{spot.direction.phrase}, the {spot.thing.name}")
+    if spot.is_gone { continue }
+
+    expect opening.contains(spot.thing.was)
+    is_near = opening.contains("close at hand") or opening.contains("very nigh")
+    is_far = opening.contains("far away") or opening.contains("at the back")
+    expect (is_near, is_far) == (spot.distance <= 2, spot.distance >= 9)
+  }
+}
+
+test "she never speaks of a thing that has gone as if it had answered, nor the other way round" {
+  // The second round is for those that she was too shy to ask.
+  var night = played(each(0..20), Direction.all[..] + Direction.all[..])
+  spots = copy night.barn.spots
+  for spot in spots {
+    couplet = spoken(next_verse(edit night, spot.direction))[..2]
+    is_wistful = is_from("again-gone", couplet, spot) or is_from("spent-gone", couplet, spot)
+    expect is_wistful == spot.is_gone
+  }
+
+  start = night.script.lines.size
+  night.end()
+  poem = spoken(night.script.lines[start..]).chunks(2).list()
+  for index, spot in spots {
+    expect is_from("map-gone", poem[index + 1], spot) == spot.is_gone
+  }
+}
