@@ -11,7 +11,7 @@ fn expansions(template: Str) -> List<Text> {
       :named(name, is_capital) => if rules.get(name) is some(choices) {
         choices.flat_map(choice => expansions(choice)).map(text => with_case(text, is_capital))
       } else {
-        ["\{{name}}"]
+        ["\{{with_case(name, is_capital)}}"]
       }
     }
 
@@ -20,6 +20,8 @@ fn expansions(template: Str) -> List<Text> {
 
   texts
 }
+
+const sentence_ends = ascii_set(".!?/")
 
 fn all_mistakes() -> List<Text> {
   stock.things.flat_map(thing => thing.all_pairs().filter_map(pair => pair.mistake))
@@ -52,6 +54,11 @@ fn with_slot(take slots: Slots, name: Str, text: Str) -> Slots {
   slots
 }
 
+// Whether each line, and each sentence, begins with a capital.
+fn has_capitals(couplet: Str) -> Bool {
+  couplet.split_in(sentence_ends).all(part => part.trim().get(0) is not some('a'..='z'))
+}
+
 // Tries each text in each slot. Whether a word scans depends on the stress of its neighbours, so it
 // also tries every combination of rhythms.
 fn check_couplet(template: Str, all_fillings: Map<Text, Fillings>) {
@@ -69,6 +76,7 @@ fn check_couplet(template: Str, all_fillings: Map<Text, Fillings>) {
     (first, second) = couplet.cut_text(" / ")
     verdict = { "{prosody.rhymes(stock.words, first, second else "")}" } catch e { "{e}" }
     expect (couplet, verdict) == (couplet, "true")
+    expect (couplet, has_capitals(couplet)) == (couplet, true)
   }
 }
 
@@ -150,6 +158,17 @@ test "no mistake is written into the verse itself" {
 test "a slot takes a capital where it's written with one" {
   slots: Slots = Map.of_pairs([("where", "due north"), ("name", "tractor")])
   expect fill("\{Where}, the \{name}.", slots) == "Due north, the tractor."
+}
+
+// The tests above read the rules for themselves. This ties them to what a night is really given.
+test "a composed verse is one of its rule's choices, with each slot's own text in it" (seed: Int) {
+  slots: Slots =
+    Map.of(["mistake", "other", "name", "was", "where"][..], name => (Text(name), "a-{name}"))
+  var composer = Composer(random.new(seed))
+  for (name, _, _) in verse_rules {
+    choices = expansions("\{{name}}").map(template => fill(template, slots))
+    expect choices.has(composer.compose(name, slots).join(" / "))
+  }
 }
 
 test "she uses every choice before she repeats one" (seed: Int) {
