@@ -82,6 +82,51 @@ test "no two pairs in the stock have the same echo" {
   }
 }
 
+// The lexicon keeps apart what either accent does, so it takes "raw" and "roar" for two sounds.
+fn in_southern_england(sound: Str) -> Text {
+  phonemes = sound.char_list()
+  var heard = ""
+  for at, phoneme in phonemes {
+    is_before_vowel = phonemes.get(at + 1) is some(next) and lexicon.is_vowel(next)
+    if phoneme != 'r' or is_before_vowel {
+      heard.push_char(phoneme)
+    } else if at > 0 and phonemes[at - 1] is not 'ɑ' | 'ɔ' | 'ɜ' | 'ə' {
+      heard.push_char('ə')
+    }
+  }
+
+  heard
+}
+
+// There, "last" has the vowel of "cat", "cot" is "caught", "latter" is "ladder" and "new" is "noo".
+fn in_america(sound: Str) -> Text {
+  var heard: Text = sound
+  for (from, to) in [
+    ("ɑ", "æ"),
+    ("ær", "ɑr"),
+    ("ɒ", "ɔ"),
+    ("tə", "də"),
+    ("ti", "di"),
+    ("nj", "n"),
+  ] {
+    heard = heard.replace(from, to)
+  }
+
+  heard
+}
+
+expect in_southern_england("rɔr") == "rɔ" and in_southern_england("bɛr") != "bɛ"
+expect in_america("lætər") == in_america("lædər") and in_america("lɑst") != in_america("lɒst")
+
+test "nor do two echoes sound the same in just one of the accents" {
+  pairs = all_pairs()
+  heard = pairs.map(pair => (in_southern_england(pair.sound), in_america(pair.sound), pair.call))
+  for (english, american, call) in heard {
+    alike = heard.filter(other => other.0 == english or other.1 == american)
+    expect alike.map(other => other.2) == [call]
+  }
+}
+
 test "a thing that can be gone has two blanks, and she never says the missing word" {
   for thing in things {
     expect thing.blanks.size >= 2 or (thing.blanks.is_empty() and not thing.pairs.is_empty())
