@@ -3,12 +3,19 @@
 ## Open questions
 - **Whose accent decides what a line's closing sound is?** The spec doesn't say. A pair has to work
   both in southern English and in General American, so the lexicon keeps every `r` and keeps apart
-  the vowels that either accent keeps apart.
+  the vowels that either accent keeps apart. Two echoes count as the same if either accent merges
+  them.
 - **How strictly should a line "scan aloud"?** It has to scan with no special emphasis. So "At my
   age!" can't have its beat on "my", though a reader could put it there.
 - **What makes "by then you can hear the missing word" true, if you face a gone thing first?** She
   loses her nerve, and doesn't call there until six echoes have been heard.
 - **When is dawn?** When you ask for it, when input ends, or when the night's hours run out.
+- **What should "left" do once the barn owl's blank has stood for it?** It turns her, as always, so
+  that one missing word goes unacknowledged. It could do both, or the owl could have another word.
+- **Should a missing word count if it's spelled another way?** "Flew" for "flue" isn't understood.
+- **Should "go back" return to the last thing?** It turns her round, as "behind" does.
+- **Must she greet the barn before she questions it?** In about one night in nine, "Good evening,
+  barn!" is her second call.
 
 ## Rules that must always hold
 1. Every echo is the real closing sound of its line, and makes sense as a reply.
