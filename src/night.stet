@@ -71,7 +71,9 @@ pub fn Night.new(seed: Int) -> Night {
 
   night.script.begin("Dusk")
   night.compose("dusk", Map())
+  prove night.script.echoes() == []
   first = night.ask(stock.dusk, barn_distance, none)
+  prove every echo in night.script.echoes() { not echo.is_blank() }
   _ = night.ask(stock.dusk, barn_distance, first)
   night
 }
@@ -178,6 +180,7 @@ fn slots_for(spot: Spot) -> Slots {
 // ways to fill a slot, as main.stet claims.
 fn Night.compose(edit self, rule: Str, slots: Slots) {
   proved require @script.accounts_for(slots)
+  claim @script.extends(old @script, [])
 
   @script.say(@composer.compose(rule, slots))
 }
