@@ -189,7 +189,6 @@ pub proof fn Lexicon.lead_keeps_ending(self, lead: [u8], line: [u8]) {
   spec after = line[1..].map(byte => plain_byte(byte))
   prove line.map(byte => plain_byte(byte)) == line[..0] + [' '] + after
   prove (lead + line).map(byte => plain_byte(byte)) == before + [' '] + after
-  parts_join([], ' ', after)
   @earlier_words_keep_ending(words_in(lead), words_in(line))
 }
 
