@@ -24,6 +24,9 @@ fn parse_rules(text: Str) -> Map<Text, List<Text>> {
 type Piece = plain(Text) | named(name: Text, is_capital: Bool)
 
 fn pieces(template: Str) -> List<Piece> {
+  // Templates come only from verse/, and the tests read each of them.
+  require template.cut_last('{').1 is not some(last) or last.has('}')
+
   (before, some(rest)) = template.cut('{') else return [:plain(template)]
   (word, some(after)) = rest.cut('}') else panic("each brace in verse/ is closed")
   name = word.lower_ascii()
