@@ -174,3 +174,25 @@ test "what's printed keeps the rules through the longest night" with scenarios {
     for seed in -5..5 { check_night(seed, rounds) }
   })
 }
+
+const heard_it = "You heard it too. Best not to tell her."
+
+// Returns the time at each prompt, and the first line that was printed after it.
+fn replies(page: Str) -> List<Text> {
+  page.split_text("\nIt's ")[1..].map(turn => {
+    reply = turn.lines()[1..].first_where(line => not line.is_empty()) else ""
+    "{turn.cut('.').0} {reply}"
+  })
+}
+
+test "the owl's missing word is taken as an answer, and left still turns her" with scenarios {
+  word = Night(2).barn.spot(:up).pairs()[0].echo
+  with_barn(() => {
+    page = transcript("--seed 2 --quick", "ne\ne\nup\n{word}\nleft\ndawn\n")
+    expect replies(page)[3..] == [
+      "8:45 {heard_it}",
+      "8:45 North-east: the milk churn, 2 wingbeats off",
+      "9:00 Dawn: her map",
+    ]
+  })
+}
