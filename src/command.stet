@@ -44,7 +44,19 @@ fn is_plain(char: Char) -> Bool {
     or (unicode.is_punctuation_or_symbol(char) and char != '\u{fffd}')
 }
 
+// Whether the line is these words, with nothing else but capitals, spaces and punctuation.
+spec fn is_typing_of(line: Str, answer: Str) -> Bool {
+  line.chars.all(is_plain) and lexicon.spellings(line) == lexicon.spellings(answer)
+}
+
 pub fn parse(line: Str, night: Night) -> Command {
+  // Once a blank has been shown, its word is an answer and nothing else.
+  claim every shown in night.script.lines {
+    if shown is :echo(echo) and echo.is_blank() and is_typing_of(line, echo.word()) {
+      result == :missing_word
+    }
+  }
+
   if line.is_blank() {
     return if her_choice(night) is some(next) { :face(next) } else { :dawn }
   }

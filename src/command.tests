@@ -1,3 +1,5 @@
+import ./stock { Pair }
+
 test "a direction can be spelled in the usual ways" {
   typed =
     each("ne", "NE", " northeast ", "north east", "North-East", "face to the north east, please")
@@ -53,6 +55,43 @@ test "a missing word is recognised once its blank has been left" {
 
   while parse("", night) is :face(direction) { night.face(direction) }
   expect gone.pairs().any(pair => parse(pair.echo, night) == :missing_word)
+}
+
+// Returns nights at dusk whose barns have every thing between them, and every blank.
+fn nights_with_everything() -> List<Night> {
+  var nights = List<Night>(), unmet = Set.of(stock.things.flat_map(thing => thing.all_pairs()))
+  for seed in 0..1000 {
+    night = Night(seed)
+    pairs = night.barn.spots.flat_map(spot => copy spot.pairs())
+    if not pairs.any(pair => unmet.has(pair)) { continue }
+    unmet.retain(pair => not pairs.has(pair))
+    nights.push(night)
+  }
+
+  expect unmet.is_empty()
+  nights
+}
+
+fn all_blanks() -> List<Pair> { stock.things.flat_map(thing => thing.blanks) }
+
+// A word that meant anything before its blank, in any barn, would be a command as well.
+test "each blank's word means nothing until it's shown, and is an answer from then on" {
+  blanks = all_blanks()
+  var answered = Set<Text>()
+  for dusk in nights_with_everything() {
+    var night = copy dusk
+    for turn in 0..30 {
+      night.face(Direction.all[turn % 10])
+      for blank in blanks {
+        is_shown = night.script.lines.has(:verse(blank.call))
+        expected = if is_shown { Command.missing_word } else { :unknown }
+        expect "{blank.echo} is {parse(blank.echo, night)}" == "{blank.echo} is {expected}"
+        if is_shown { answered.add(blank.call) }
+      }
+    }
+  }
+
+  expect answered.size == blanks.size
 }
 
 // A terminal sends the left arrow, Home and Shift-F2 as an escape that ends in a letter.
