@@ -10,8 +10,6 @@
 - **What makes "by then you can hear the missing word" true, if you face a gone thing first?** She
   loses her nerve, and doesn't call there until six echoes have been heard.
 - **When is dawn?** When you ask for it, when input ends, or when the night's hours run out.
-- **What should "left" do once the barn owl's blank has stood for it?** It turns her, as always, so
-  that one missing word goes unacknowledged. It could do both, or the owl could have another word.
 - **Should a missing word count if it's spelled another way?** "Flew" for "flue" isn't understood.
 - **Should "go back" return to the last thing?** It turns her round, as "behind" does.
 - **Must she greet the barn before she questions it?** In about one night in nine, "Good evening,
@@ -25,6 +23,8 @@
 5. A farther thing answers later, and farther across the line.
 6. A thing that has gone never answers, and I meet no blank before I've learned how echoes work.
 7. Her mistakes come back in later verses, and she only repeats mistakes that she has made.
+8. Once a blank has been shown, typing its word is always taken as my answer. It never turns her,
+   takes time or ends the night.
 
 ## Other rules
 - A barn has ten spots: the eight compass points, up and down. Each is a different distance away,
@@ -38,8 +38,8 @@
 - A verse has two echoes while its thing has two left. When a thing has none, she just nods to it.
 - Once she has made a mistake, every verse repeats one. The exceptions are her first verse to a gone
   thing, and any in which she's too shy to call it.
-- A blank has an underscore for each letter. Typing the missing word gets a quiet acknowledgement,
-  unless it's also a command, as "left" is.
+- A blank has an underscore for each letter. Typing the missing word gets a quiet acknowledgement.
+  No missing word is also a command or a thing's name.
 - `left` and `right` turn one compass point, from the last one that she faced.
 - An empty line goes on round to the next thing that she hasn't asked, or to dawn if there's none.
 - At dawn, what she never asked is mapped from last year's memory, even if it has gone.

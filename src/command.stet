@@ -29,10 +29,15 @@ fn her_choice(night: Night) -> Direction? {
   choices.first_where(direction => Int(direction) > last) else choices.first()
 }
 
+// Joining the words makes "north east", "north-east" and "northeast" the same.
+fn gist(line: Str) -> Text {
+  lexicon.spellings(line).filter(each => not filler.has(each)).join("")
+}
+
 // Whether this is the word that a blank has stood for tonight.
 fn is_missing(word: Str, night: Night) -> Bool {
   night.script.lines.any(line => {
-    line is :echo(echo) and echo.is_blank() and lexicon.spellings(echo.word()).join("") == word
+    line is :echo(echo) and echo.is_blank() and gist(echo.word()) == word
   })
 }
 
@@ -57,15 +62,22 @@ pub fn parse(line: Str, night: Night) -> Command {
     }
   }
 
+  // Nothing else is, and nor is that word any sooner.
+  claim if result == :missing_word {
+    any shown in night.script.lines {
+      shown is :echo(echo) and echo.is_blank() and gist(line) == gist(echo.word())
+    }
+  }
+
+  if not line.chars.all(is_plain) { return :unknown }
+
+  word = gist(line)
+  if is_missing(word, night) { return :missing_word }
   if line.is_blank() {
     return if her_choice(night) is some(next) { :face(next) } else { :dawn }
   }
 
   if line.trim() == "?" { return :help }
-  if not line.chars.all(is_plain) { return :unknown }
-
-  // Joining the words makes "north east", "north-east" and "northeast" the same.
-  word = lexicon.spellings(line).filter(each => not filler.has(each)).join("")
   for spot in night.barn.spots {
     names = [spot.direction.name, spot.direction.short, spot.thing.name.replace(" ", "")]
     if names.has(word) { return :face(spot.direction) }
@@ -81,6 +93,6 @@ pub fn parse(line: Str, night: Night) -> Command {
     "map" | "m" => :map
     "help" | "h" => :help
     "dawn" | "sleep" | "quit" | "q" | "exit" => :dawn
-    else => if is_missing(word, night) { :missing_word } else { :unknown }
+    else => :unknown
   }
 }

@@ -89,6 +89,9 @@ test "each blank's word means nothing until it's shown, and is an answer from th
         if is_shown { answered.add(blank.call) }
       }
     }
+
+    // If a blank's word were one that she skips, such as "look", this would be its answer too.
+    expect parse("", night) != :missing_word
   }
 
   expect answered.size == blanks.size

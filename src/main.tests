@@ -186,9 +186,15 @@ fn replies(page: Str) -> List<Text> {
 }
 
 test "the owl's missing word is taken as an answer, and left still turns her" with scenarios {
-  word = Night(2).barn.spot(:up).pairs()[0].echo
+  verse = """
+      Dear barn owl, how's your perch? Now, don't despair.
+         .     .     .     .     .     .     .  _____.
+      She flies so softly, on the midnight air.
+    """
+
   with_barn(() => {
-    page = transcript("--seed 2 --quick", "ne\ne\nup\n{word}\nleft\ndawn\n")
+    page = transcript("--seed 2 --quick", "ne\ne\nup\nspare\nleft\ndawn\n")
+    expect page.contains(verse)
     expect replies(page)[3..] == [
       "8:45 {heard_it}",
       "8:45 North-east: the milk churn, 2 wingbeats off",

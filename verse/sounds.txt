@@ -17,7 +17,7 @@ built=bɪlt bulletin=ˈbʊlətɪn bunk=bʌŋk bureaucrats=ˈbjʊrəkræts bye=ba
 
 call=kɔl can=kæn care=kɛr career=kəˈrɪr cats=kæts cattle=ˈkætəl cause=kɔz celebrate=ˈsɛlɪbreɪt
 champagne=ʃæmˈpeɪn chap=tʃæp charm=tʃɑrm chart=tʃɑrt chatter=ˈtʃætər cheery=ˈtʃɪri cheese=tʃiz
-chic=ʃik choir=kwaɪr cider=ˈsaɪdər cinch=sɪntʃ claws=klɔz clean=klin cleft=klɛft clever=ˈklɛvər
+chic=ʃik choir=kwaɪr cider=ˈsaɪdər cinch=sɪntʃ claws=klɔz clean=klin clever=ˈklɛvər
 clock=klɒk cloud=klaʊd clover=ˈkloʊvər club=klʌb coach=koʊtʃ cobweb=ˈkɒbwɛb cold=koʊld come=kʌm
 commence=kəˈmɛns conclude=kənˈklud condense=kənˈdɛns consent=kənˈsɛnt consoled=kənˈsoʊld
 control=kənˈtroʊl coop=kup corn=kɔrn correct=kəˈrɛkt cough=kɒf course=kɔrs crack=kræk creak=krik
@@ -25,8 +25,8 @@ cream=krim creek=krik creeping=ˈkripɪŋ crest=krɛst crinkle=ˈkrɪŋkəl cros
 crude=krud crumble=ˈkrʌmbəl cry=kraɪ curd=kɜrd cured=kjʊrd cuss=kʌs
 
 daring=ˈdɛrɪŋ dark=dɑrk dash=dæʃ date=deɪt day=deɪ dear=dɪr debate=dɪˈbeɪt debunk=diˈbʌŋk
-declare=dɪˈklɛr deep=dip defeat=dɪˈfit deft=dɛft delight=dɪˈlaɪt demean=dɪˈmin dense=dɛns
-depend=dɪˈpɛnd devotion=dɪˈvoʊʃən disappoint=dɪsəˈpɔɪnt discuss=dɪˈskʌs disgust=dɪsˈgʌst
+declare=dɪˈklɛr deep=dip defeat=dɪˈfit delight=dɪˈlaɪt demean=dɪˈmin dense=dɛns
+depend=dɪˈpɛnd despair=dɪˈspɛr devotion=dɪˈvoʊʃən disappoint=dɪsəˈpɔɪnt discuss=dɪˈskʌs disgust=dɪsˈgʌst
 display=dɪˈspleɪ do=du done=dʌn door=dɔr dotty=ˈdɒti double=ˈdʌbəl doubt=daʊt down=daʊn dream=drim
 drink=drɪŋk drum=drʌm dwell=dwɛl
 
@@ -104,7 +104,7 @@ sense=sɛns severe=sɪˈvɪr shampoo=ʃæmˈpu shape=ʃeɪp shine=ʃaɪn shock=�
 shudder=ˈʃʌdər shy=ʃaɪ side=saɪd sigh=saɪ sighed=saɪd sight=saɪt sign=saɪn sip=sɪp sir=sɜr
 sitter=ˈsɪtər skill=skɪl sky=skaɪ sleek=slik slumber=ˈslʌmbər small=smɔl smart=smɑrt smash=smæʃ
 smile=smaɪl snack=snæk snag=snæg snap=snæp sneeze=sniz snip=snɪp snob=snɒb snug=snʌg so=soʊ soar=sɔr
-sold=soʊld some=sʌm soon=sun sore=sɔr soul=soʊl sound=saʊnd source=sɔrs space=speɪs spain=speɪn
+sold=soʊld some=sʌm soon=sun sore=sɔr soul=soʊl sound=saʊnd source=sɔrs space=speɪs spain=speɪn spare=spɛr
 speak=spik speaking=ˈspikɪŋ spider=ˈspaɪdər spine=spaɪn splice=splaɪs split=splɪt spoil=spɔɪl
 spoke=spoʊk spot=spɒt spotty=ˈspɒti spout=spaʊt spy=spaɪ square=skwɛr squeak=skwik squeal=skwil
 squeeze=skwiz squire=skwaɪr squirm=skwɜrm stacks=stæks stain=steɪn stale=steɪl stall=stɔl star=stɑr

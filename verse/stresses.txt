@@ -19,7 +19,7 @@
 / looked lose lot loves lunch lute lutes main make makes mall map maps march marked maud means meet
 / men mere might mile milk mind minds months moths mouse much mum muse must my nail napped need
 / needs neigh next niece nor north note nude oaks odd of oh oils once one or our ouse owl owl's owns
-/ paints pairs pane pass past pays peck peg pier pines pink pipes plans play plays plead points poor
+/ paints pairs pane pass past pays peck peg perch pier pines pink pipes plans play plays plead points poor
 / popped posh post prank pranks prays press prince punt pups put quay queen quite quotes race rare
 / reach read real reign rents rhymes ride rides ritz roam roar role rooks rooms rose row ruff rugs
 / run rungs runs sack sacked sacks safe sage sail sailed saint sang sat save says scent school seams
@@ -53,7 +53,7 @@
 /x lady lady's lantern lantern's latest latte lawyer leaking learning lemon letter letters letting
 /x licence linen lion listen little livelong living llama lodging london longing looking losing
 /x lovely lucky major making mangle mangle's manner's manners many mapping married massey's master
-/x meadows memoirs merits mermaid merry midges minstrel mirror mirror's misted mister modern moment monday
+/x meadows memoirs merits mermaid merry midges midnight minstrel mirror mirror's misted mister modern moment monday
 /x mountain mousetrap mousetrap's moving mustn't myra nearly neighbour newly nicely nicer nighties
 /x noble nobly nodding nosebag nosy noted nothing notion offers oilskin oilskin's oldest onions
 /x organ organ's others packing palace papers pardon paris party pencil penthouse people perfect

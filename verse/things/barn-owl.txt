@@ -34,9 +34,9 @@ contradict Peeking.
 hope       Peking! So far! And what, dear, were you seeking?
 mistake    the barn owl's been abroad
 
-call       Dear barn owl, are you up there, in your cleft?
-missing    Left.
-hope       She flies so softly. She is very deft.
+call       Dear barn owl, how's your perch? Now, don't despair.
+missing    Spare.
+hope       She flies so softly, on the midnight air.
 mistake    the barn owl's hushed her wings
 
 call       You wouldn't go? You'd stay with us, unmoved?
