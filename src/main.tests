@@ -202,3 +202,41 @@ test "the owl's missing word is taken as an answer, and left still turns her" wi
     ]
   })
 }
+
+const pardon = "She begs your pardon. Try a direction, such as north, or \"help\"."
+
+test "flew and flu count for the woodpile's flue, but not before its blank" with scenarios {
+  with_barn(() => {
+    page = transcript("--seed 2 --quick", "ne\ne\nflew\nw\nflew\nFLU\nflue\nremember\ndawn\n")
+    expect page.contains("They say you flew.\n     .     .     .     .     .  ____.\n")
+    expect replies(page)[2..] == [
+      "8:30 {pardon}",
+      "8:30 West: the woodpile, 5 wingbeats off",
+      "8:45 {heard_it}",
+      "8:45 {heard_it}",
+      "8:45 {heard_it}",
+      "8:45 {pardon}",
+      "8:45 Dawn: her map",
+    ]
+  })
+}
+
+test "the tractor's words count however they're spelled, and no others do" with scenarios {
+  with_barn(() => {
+    page =
+      transcript("--seed 1 --quick", "n\ne\ntoad\nne\nToad!\ntoed\nheir\nere\ntow\nmist\ndawn\n")
+    expect page.contains("bestowed?\n     .     .     .  _____.\n")
+    expect page.contains("square?\n     .     .     .  ___.\n")
+    expect replies(page)[2..] == [
+      "8:30 {pardon}",
+      "8:30 North-east: the tractor, 3 wingbeats off",
+      "8:45 {heard_it}",
+      "8:45 {heard_it}",
+      "8:45 {heard_it}",
+      "8:45 {heard_it}",
+      "8:45 {pardon}",
+      "8:45 {pardon}",
+      "8:45 Dawn: her map",
+    ]
+  })
+}
