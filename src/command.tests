@@ -97,6 +97,21 @@ test "each blank's word means nothing until it's shown, and is an answer from th
   expect answered.size == blanks.size
 }
 
+const sounds_file: Str = embed "../verse/sounds.txt"
+
+test "a word is an answer if it sounds just like a blank that's been shown, and not otherwise" {
+  entries = lexicon.entries(sounds_file).flat_map(line => line.words().list())
+  heard = Map.of(entries, entry => (Text(entry.cut('=').0), stock.words.sound(entry.cut('=').0)))
+  for dusk in nights_with_everything() {
+    var night = copy dusk
+    for turn in 0..30 { night.face(Direction.all[turn % 10]) }
+
+    shown = all_blanks().filter(blank => night.script.lines.has(:verse(blank.call)))
+    answers = heard.keys().filter(word => parse(word, night) == :missing_word)
+    expect answers == heard.keys().filter(word => shown.any(blank => blank.sound == heard[word]))
+  }
+}
+
 // A terminal sends the left arrow, Home and Shift-F2 as an escape that ends in a letter.
 test "a key, a number or a foreign word isn't taken for the command inside it" {
   typed = each("\u{1b}[D", "\u{1b}[H", "\u{1b}[1;2Q", "right 3", "sí")
