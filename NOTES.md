@@ -10,7 +10,6 @@
 - **What makes "by then you can hear the missing word" true, if you face a gone thing first?** She
   loses her nerve, and doesn't call there until six echoes have been heard.
 - **When is dawn?** When you ask for it, when input ends, or when the night's hours run out.
-- **Should a missing word count if it's spelled another way?** "Flew" for "flue" isn't understood.
 - **Should "go back" return to the last thing?** It turns her round, as "behind" does.
 - **Must she greet the barn before she questions it?** In about one night in nine, "Good evening,
   barn!" is her second call.
@@ -38,8 +37,10 @@
 - A verse has two echoes while its thing has two left. When a thing has none, she just nods to it.
 - Once she has made a mistake, every verse repeats one. The exceptions are her first verse to a gone
   thing, and any in which she's too shy to call it.
-- A blank has an underscore for each letter. Typing the missing word gets a quiet acknowledgement.
-  No missing word is also a command or a thing's name.
+- A blank has an underscore for each letter of the verse's own spelling. Once it has been shown,
+  that spelling and any in verse/spellings.txt get a quiet acknowledgement. Before then they aren't
+  understood, and nor is a longer word that only ends in the sound, such as "remember" for "Ember."
+- No spelling of a missing word is also a command or a thing's name.
 - `left` and `right` turn one compass point, from the last one that she faced.
 - An empty line goes on round to the next thing that she hasn't asked, or to dawn if there's none.
 - At dawn, what she never asked is mapped from last year's memory, even if it has gone.

@@ -34,10 +34,12 @@ fn gist(line: Str) -> Text {
   lexicon.spellings(line).filter(each => not filler.has(each)).join("")
 }
 
-// Whether this is the word that a blank has stood for tonight.
+// Whether this is the word that a blank has stood for tonight, in any of its spellings.
 fn is_missing(word: Str, night: Night) -> Bool {
   night.script.lines.any(line => {
-    line is :echo(echo) and echo.is_blank() and gist(echo.word()) == word
+    line is :echo(echo)
+      and echo.is_blank()
+      and echo.pair.spellings().any(each => gist(each) == word)
   })
 }
 
@@ -55,17 +57,21 @@ spec fn is_typing_of(line: Str, answer: Str) -> Bool {
 }
 
 pub fn parse(line: Str, night: Night) -> Command {
-  // Once a blank has been shown, its word is an answer and nothing else.
+  // Once a blank has been shown, each spelling of its word is an answer and nothing else.
   claim every shown in night.script.lines {
-    if shown is :echo(echo) and echo.is_blank() and is_typing_of(line, echo.word()) {
-      result == :missing_word
+    if shown is :echo(echo) and echo.is_blank() {
+      every spelling in echo.pair.spellings() {
+        if is_typing_of(line, spelling) { result == :missing_word }
+      }
     }
   }
 
   // Nothing else is, and nor is that word any sooner.
   claim if result == :missing_word {
     any shown in night.script.lines {
-      shown is :echo(echo) and echo.is_blank() and gist(line) == gist(echo.word())
+      shown is :echo(echo)
+        and echo.is_blank()
+        and any spelling in echo.pair.spellings() { gist(line) == gist(spelling) }
     }
   }
 

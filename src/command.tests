@@ -75,7 +75,7 @@ fn nights_with_everything() -> List<Night> {
 fn all_blanks() -> List<Pair> { stock.things.flat_map(thing => thing.blanks) }
 
 // A word that meant anything before its blank, in any barn, would be a command as well.
-test "each blank's word means nothing until it's shown, and is an answer from then on" {
+test "each spelling of a blank means nothing until it's shown, and is an answer from then on" {
   blanks = all_blanks()
   var answered = Set<Text>()
   for dusk in nights_with_everything() {
@@ -85,7 +85,10 @@ test "each blank's word means nothing until it's shown, and is an answer from th
       for blank in blanks {
         is_shown = night.script.lines.has(:verse(blank.call))
         expected = if is_shown { Command.missing_word } else { :unknown }
-        expect "{blank.echo} is {parse(blank.echo, night)}" == "{blank.echo} is {expected}"
+        for word in blank.spellings() {
+          expect "{word} is {parse(word, night)}" == "{word} is {expected}"
+        }
+
         if is_shown { answered.add(blank.call) }
       }
     }

@@ -10,6 +10,7 @@ const weights_file: Str = embed "../verse/weights.txt"
 const dusk_file: Str = embed "../verse/dusk.txt"
 const gossip_file: Str = embed "../verse/gossip.txt"
 const dawn_file: Str = embed "../verse/dawn.txt"
+const spellings_file: Str = embed "../verse/spellings.txt"
 const thing_files: [(Str, Str)] = embed "../verse/things/"
 
 pub const words = Lexicon(sounds_file, stresses_file, weights_file)
@@ -17,6 +18,7 @@ pub const dusk: Answers = parse_pairs(dusk_file, is_gossip: false)
 pub const gossip: Answers = parse_pairs(gossip_file, is_gossip: true)
 pub const dawn: Answers = parse_pairs(dawn_file, is_gossip: false)
 pub const things: List<Thing> = thing_files.map(((_, text)) => parse_thing(text))
+const other_spellings = parse_spellings(spellings_file)
 
 // A `missing` echo belongs to a thing that has gone, and is left for the reader to hear.
 pub type Mood = contradict | confess | complain | missing
@@ -80,6 +82,13 @@ pub fn Pair.line(self, slots: Slots) -> Text {
   lead = grammar.fill(mistake_slot, slots)
   proof if @rings_true() { words.lead_keeps_ending(lead, @call) }
   lead + @call
+}
+
+// Returns each way in which a player who has only heard the echo may write it.
+pub fn Pair.spellings(self) -> List<Text> {
+  claim result.has(@echo)
+
+  [Text(@echo)] + (other_spellings.get(@sound) else [])
 }
 
 pub type Answers = List<Pair> where it.all(pair => pair.mood != :missing)
@@ -159,6 +168,21 @@ fn parse_pairs(text: Str, is_gossip: Bool) -> Answers {
   }
 
   pairs
+}
+
+// Reads lines such as "flue: flew, flu", and files the other spellings under their sound.
+fn parse_spellings(text: Str) -> Map<Sound, List<Text>> {
+  var by_sound = Map<Sound, List<Text>>()
+  for line in lexicon.entries(text) {
+    (word, some(others)) = line.cut(':') else fail StockError.malformed(line)
+    sound = words.sound(word)
+    for other in others.split(',') {
+      if words.sound(other) != sound { fail StockError.false_echo(line) }
+      by_sound.get_or_insert(sound, []).push(other.trim())
+    }
+  }
+
+  by_sound
 }
 
 fn parse_thing(text: Str) -> Thing {

@@ -64,6 +64,28 @@ test "only a thing can leave a blank" {
   ) fails StockError.misplaced(trust)
 }
 
+test "a blank has at least the other spellings that the owner asked for" {
+  wanted = """
+    Air: heir, ere; Away: aweigh; Born: borne; Bye: by, buy; Eaten: Eton; Fair: fare;
+    Flue: flew, flu; Lent: leant; Loan: lone; Market: mark it; Missed: mist; None: nun; Pie: pi;
+    Sold: soled; Towed: toad, toed
+    """
+
+  blanks = things.flat_map(thing => thing.blanks)
+  for entry in wanted.split(';') {
+    (word, some(others)) = entry.trim().cut_text(": ") else panic("each entry has a colon")
+    blank = blanks.first_where(pair => pair.echo == "{word}.") else panic("{word} is a blank")
+    expect others.split_text(", ").filter(other => not blank.spellings().has(other)) == []
+  }
+}
+
+test "another spelling is refused unless it has just the same sound" {
+  line = each("ember: remember", "towed: toad, tow", "flue:", "flue: flew,")
+  expect parse_spellings(line) fails StockError.false_echo(Text(line))
+  expect parse_spellings("flue flew") fails StockError.malformed(_)
+  expect parse_spellings("flue: phlue") fails lexicon.LexiconError.unknown_word("phlue")
+}
+
 test "gossip scans, rhymes and is echoed, whichever mistake it passes on" {
   for mistake in all_pairs().filter_map(pair => pair.mistake) {
     for pair in gossip {

@@ -1,19 +1,19 @@
-# How the words that end a line or make an echo are said, in IPA. A word of several syllables marks
-# its stress. Every r is written, and so is every difference of vowel that southern English or
-# General American makes, so that an echo which passes here is true in both.
+# How the words that end a line, make an echo or spell a blank are said, in IPA. A word of several
+# syllables marks its stress. Every r is written, and so is every difference of vowel that southern
+# English or General American makes, so that an echo which passes here is true in both.
 
 aboard=əˈbɔrd about=əˈbaʊt above=əˈbʌv ache=eɪk acrobats=ˈækrəbæts across=əˈkrɒs act=ækt adder=ˈædər
 admire=ədˈmaɪr admired=ədˈmaɪrd affair=əˈfɛr afraid=əˈfreɪd again=əˈgɛn age=eɪdʒ ago=əˈgoʊ
 agree=əˈgri ain't=eɪnt air=ɛr ale=eɪl all=ɔl alone=əˈloʊn along=əˈlɒŋ aloof=əˈluf amiss=əˈmɪs
 amuck=əˈmʌk ape=eɪp appear=əˈpɪr appetite=ˈæpɪtaɪt approach=əˈproʊtʃ arm=ɑrm
 arose=əˈroʊz ash=æʃ aspire=əˈspaɪr assault=əˈsɔlt attired=əˈtaɪrd avoid=əˈvɔɪd await=əˈweɪt
-awake=əˈweɪk away=əˈweɪ axe=æks
+awake=əˈweɪk away=əˈweɪ aweigh=əˈweɪ axe=æks
 
 back=bæk bait=beɪt bake=beɪk bats=bæts befell=bɪˈfɛl before=bɪˈfɔr begin=bɪˈgɪn believe=bɪˈliv
 bell=bɛl bend=bɛnd beneath=bɪˈniθ benign=bɪˈnaɪn best=bɛst bestow=bɪˈstoʊ bestowed=bɪˈstoʊd better=ˈbɛtər
 beyond=biˈjɒnd big=bɪg bird=bɜrd bit=bɪt blame=bleɪm blast=blɑst blaze=bleɪz bliss=blɪs bloom=blum bored=bɔrd
 born=bɔrn borne=bɔrn bow=baʊ brag=bræg brain=breɪn brake=breɪk bravo=brɑˈvoʊ bright=braɪt broom=brum
-built=bɪlt bulletin=ˈbʊlətɪn bunk=bʌŋk bureaucrats=ˈbjʊrəkræts bye=baɪ
+built=bɪlt bulletin=ˈbʊlətɪn bunk=bʌŋk bureaucrats=ˈbjʊrəkræts buy=baɪ by=baɪ bye=baɪ
 
 call=kɔl can=kæn care=kɛr career=kəˈrɪr cats=kæts cattle=ˈkætəl cause=kɔz celebrate=ˈsɛlɪbreɪt
 champagne=ʃæmˈpeɪn chap=tʃæp charm=tʃɑrm chart=tʃɑrt chatter=ˈtʃætər cheery=ˈtʃɪri cheese=tʃiz
@@ -31,12 +31,13 @@ display=dɪˈspleɪ do=du done=dʌn door=dɔr dotty=ˈdɒti double=ˈdʌbəl dou
 drink=drɪŋk drum=drʌm dwell=dwɛl
 
 ear=ɪr eat=it eaten=ˈitən eerie=ˈɪri effect=ɪˈfɛkt ember=ˈɛmbər employed=ɪmˈplɔɪd end=ɛnd
-endear=ɪnˈdɪr enough=ɪˈnʌf erred=ɜrd esteem=ɪˈstim eton=ˈitən eve=iv expect=ɪkˈspɛkt
+endear=ɪnˈdɪr enough=ɪˈnʌf ere=ɛr erred=ɜrd esteem=ɪˈstim eton=ˈitən eve=iv expect=ɪkˈspɛkt
 explain=ɪkˈspleɪn explode=ɪkˈsploʊd expound=ɪkˈspaʊnd eye=aɪ
 
-face=feɪs fact=fækt fail=feɪl fair=fɛr far=fɑr farm=fɑrm fast=fɑst fault=fɔlt fear=fɪr feel=fil feet=fit
+face=feɪs fact=fækt fail=feɪl fair=fɛr far=fɑr fare=fɛr farm=fɑrm fast=fɑst fault=fɔlt fear=fɪr
+feel=fil feet=fit
 fell=fɛl fill=fɪl fine=faɪn flame=fleɪm flash=flæʃ flatter=ˈflætər flecked=flɛkt flew=flu
-flicker=ˈflɪkər flight=flaɪt flit=flɪt floor=flɔr flown=floʊn flue=flu fly=flaɪ flying=ˈflaɪɪŋ folk=foʊk
+flicker=ˈflɪkər flight=flaɪt flit=flɪt floor=flɔr flown=floʊn flu=flu flue=flu fly=flaɪ flying=ˈflaɪɪŋ folk=foʊk
 folks=foʊks food=fud forgot=fərˈgɒt fort=fɔrt found=faʊnd four=fɔr frank=fræŋk frayed=freɪd
 fret=frɛt friend=frɛnd frill=frɪl frost=frɒst froze=froʊz frump=frʌmp fur=fɜr fuss=fʌs
 
@@ -46,7 +47,7 @@ grate=greɪt gratifying=ˈgrætɪfaɪɪŋ great=greɪt greek=grik grime=graɪm g
 groom=grum ground=graʊnd growing=ˈgroʊɪŋ grown=groʊn grub=grʌb gruff=grʌf grumble=ˈgrʌmbəl guess=gɛs
 guessed=gɛst gust=gʌst
 
-had=hæd hail=heɪl hand=hænd hay=heɪ hear=hɪr heard=hɜrd hearse=hɜrs heart=hɑrt hello=həˈloʊ here=hɪr
+had=hæd hail=heɪl hand=hænd hay=heɪ hear=hɪr heard=hɜrd hearse=hɜrs heart=hɑrt heir=ɛr hello=həˈloʊ here=hɪr
 hide=haɪd high=haɪ hill=hɪl hit=hɪt hoarse=hɔrs hoax=hoʊks hole=hoʊl hoops=hups hooray=həˈreɪ
 hop=hɒp horse=hɔrs hot=hɒt humble=ˈhʌmbəl hung=hʌŋ
 
@@ -59,9 +60,10 @@ jest=dʒɛst jill=dʒɪl job=dʒɒb joint=dʒɔɪnt jump=dʒʌmp
 keeping=ˈkipɪŋ key=ki kill=kɪl knack=næk knees=niz knew=nju knot=nɒt know=noʊ knowing=ˈnoʊɪŋ
 known=noʊn knows=noʊz
 
-ladder=ˈlædər lame=leɪm last=lɑst late=leɪt latter=ˈlætər laws=lɔz lay=leɪ laze=leɪz leak=lik lean=lin
+ladder=ˈlædər lame=leɪm last=lɑst late=leɪt latter=ˈlætər laws=lɔz lay=leɪ laze=leɪz leak=lik
+lean=lin leant=lɛnt
 learn=lɜrn leave=liv left=lɛft lent=lɛnt less=lɛs lewd=lud lice=laɪs lie=laɪ lies=laɪz line=laɪn
-liquor=ˈlɪkər list=lɪst lit=lɪt litter=ˈlɪtər load=loʊd loan=loʊn lock=lɒk lonely=ˈloʊnli long=lɒŋ
+liquor=ˈlɪkər list=lɪst lit=lɪt litter=ˈlɪtər load=loʊd loan=loʊn lock=lɒk lone=loʊn lonely=ˈloʊnli long=lɒŋ
 look=lʊk loom=lum lord=lɔrd lost=lɒst loud=laʊd lout=laʊt love=lʌv low=loʊ luck=lʌk lullaby=ˈlʌləbaɪ
 lumber=ˈlʌmbər lump=lʌmp lying=ˈlaɪɪŋ
 
@@ -81,7 +83,7 @@ own=oʊn
 
 packed=pækt page=peɪdʒ pain=peɪn paint=peɪnt panache=pəˈnæʃ park=pɑrk pecked=pɛkt peeking=ˈpikɪŋ
 peer=pɪr pence=pɛns penned=pɛnd pension=ˈpɛnʃən perceive=pərˈsiv persuade=pərˈsweɪd
-petticoats=ˈpɛtikoʊts pick=pɪk pie=paɪ pinch=pɪntʃ pine=paɪn pipe=paɪp place=pleɪs plain=pleɪn
+petticoats=ˈpɛtikoʊts pi=paɪ pick=pɪk pie=paɪ pinch=pɪntʃ pine=paɪn pipe=paɪp place=pleɪs plain=pleɪn
 plan=plæn plate=pleɪt please=pliz plot=plɒt plump=plʌmp point=pɔɪnt poke=poʊk polite=pəˈlaɪt
 pond=pɒnd pooh=pu port=pɔrt pose=poʊz pot=pɒt potty=ˈpɒti pound=paʊnd pout=paʊt praise=preɪz prattle=ˈprætəl
 pray=preɪ prefer=prɪˈfɜr pressed=prɛst presume=prɪˈzum pretence=prɪˈtɛns prey=preɪ price=praɪs
@@ -104,7 +106,8 @@ sense=sɛns severe=sɪˈvɪr shampoo=ʃæmˈpu shape=ʃeɪp shine=ʃaɪn shock=�
 shudder=ˈʃʌdər shy=ʃaɪ side=saɪd sigh=saɪ sighed=saɪd sight=saɪt sign=saɪn sip=sɪp sir=sɜr
 sitter=ˈsɪtər skill=skɪl sky=skaɪ sleek=slik slumber=ˈslʌmbər small=smɔl smart=smɑrt smash=smæʃ
 smile=smaɪl snack=snæk snag=snæg snap=snæp sneeze=sniz snip=snɪp snob=snɒb snug=snʌg so=soʊ soar=sɔr
-sold=soʊld some=sʌm soon=sun sore=sɔr soul=soʊl sound=saʊnd source=sɔrs space=speɪs spain=speɪn spare=spɛr
+sold=soʊld soled=soʊld some=sʌm soon=sun sore=sɔr soul=soʊl sound=saʊnd source=sɔrs space=speɪs
+spain=speɪn spare=spɛr
 speak=spik speaking=ˈspikɪŋ spider=ˈspaɪdər spine=spaɪn splice=splaɪs split=splɪt spoil=spɔɪl
 spoke=spoʊk spot=spɒt spotty=ˈspɒti spout=spaʊt spy=spaɪ square=skwɛr squeak=skwik squeal=skwil
 squeeze=skwiz squire=skwaɪr squirm=skwɜrm stacks=stæks stain=steɪn stale=steɪl stall=stɔl star=stɑr
@@ -117,7 +120,7 @@ sustain=səˈsteɪn swarm=swɔrm sweat=swɛt sweater=ˈswɛtər sweep=swip swill
 tacked=tækt tail=teɪl taken=ˈteɪkən tale=teɪl tank=tæŋk tar=tɑr tearing=ˈtɛrɪŋ tease=tiz teeth=tiθ
 tell=tɛl ten=tɛn tense=tɛns term=tɜrm there=ðɛr thing=θɪŋ think=θɪŋk third=θɜrd this=ðɪs thought=θɔt
 thread=θrɛd thrill=θrɪl throne=θroʊn thrown=θroʊn tight=taɪt tilt=tɪlt tin=tɪn tipple=ˈtɪpəl
-tired=taɪrd toil=tɔɪl told=toʊld ton=tʌn tone=toʊn tonight=təˈnaɪt too=tu tore=tɔr tosh=tɒʃ
+tired=taɪrd toad=toʊd toed=toʊd toil=tɔɪl told=toʊld ton=tʌn tone=toʊn tonight=təˈnaɪt too=tu tore=tɔr tosh=tɒʃ
 tough=tʌf tow=toʊ towed=toʊd track=træk trap=træp treat=trit tried=traɪd trip=trɪp tripe=traɪp
 triple=ˈtrɪpəl troop=trup troops=trups trot=trɒt trouble=ˈtrʌbəl true=tru trunk=trʌŋk trust=trʌst
 try=traɪ tumble=ˈtʌmbəl turn=tɜrn twinkle=ˈtwɪŋkəl twitch=twɪtʃ two=tu type=taɪp

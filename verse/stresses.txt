@@ -3,7 +3,7 @@
 / a acts ah aim am an and are arms as ask asked at ay bad badge bail baked ball bar bard barn barred
 / bat bath be beam bear beasts beats beau been beer bells bess bet birds blew blink blow board boat
 / book booked books boom both bought box boy boys brass brave bride bring broke brooch brook
-/ burrs but by cake cakes calf called calls calm came camp can't card cards cart catch caught chairs
+/ burrs but cake cakes calf called calls calm came camp can't card cards cart catch caught chairs
 / cheers chef chest churn churn's claim clause clear cleared climb close cock comb comes cook cool
 / couch could count coup court cracks crowd crown cruise crumb cup curl d'you damp dance dare dawn
 / day's days de deaf did dig dims dine dines djinn does don't dotes draught draughts drawn draws
