@@ -240,3 +240,22 @@ test "the tractor's words count however they're spelled, and no others do" with 
     ]
   })
 }
+
+// Returns the calls that she makes at dusk.
+fn dusk_calls(page: Str) -> List<Text> {
+  lines = page.cut_text("\nThe barn, as").0.lines()
+  stock_calls = stock.dusk.map(pair => pair.call)
+  lines.map(line => Text(line.trim())).filter(line => stock_calls.has(line))
+}
+
+test "she says good evening first, or not at all" with scenarios {
+  asleep = "What did you do, with me asleep inside?"
+  with_barn(() => {
+    calls = dusk_calls(transcript("--seed 4 --quick", "dawn\n"))
+    expect calls[0] == asleep and calls.size == 2 and not calls[1].starts_with("Good evening")
+    expect dusk_calls(transcript("--seed 5 --quick", "dawn\n")) == [
+      "Good evening, barn! It's only me. Don't scold.",
+      "And how's the farm, dear barn? Is business growing?",
+    ]
+  })
+}
