@@ -44,6 +44,21 @@ test "a night is rhyming pentameters, with true echoes that never repeat" (
   check_by_ear(played(seed, turns).script.lines)
 }
 
+test "she makes two calls at dusk, and only the first can be good evening" {
+  var greetings = 0
+  for seed in 0..2000 {
+    lines = Night(seed).script.lines
+    expect (seed, echoes(lines).size) == (seed, 2)
+
+    // A couplet comes before her first call.
+    found = spoken(lines).find_last_where(line => line.lower_ascii().contains("good evening"))
+    expect "{seed}: line {found else 2}" == "{seed}: line 2"
+    if found is not none { greetings += 1 }
+  }
+
+  expect greetings > 0
+}
+
 test "a verse is to the thing that the seed put there, whatever came before" (
   seed: Int,
   turns: List<Direction>,

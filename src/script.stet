@@ -42,6 +42,15 @@ pub type Script { pub readonly lines: List<Line> = [] }
     if @lines[at] is :echo(echo) and echo.is_blank() { @lines[..at].count(is_heard) >= 6 }
   }
 
+  // She says good evening in her first call, or not at all.
+  claim every later in 0..@lines.size {
+    every earlier in 0..later {
+      if @lines[earlier] is :echo(_) and @lines[later] is :echo(echo) {
+        not echo.pair.is_greeting()
+      }
+    }
+  }
+
 fn is_heard(line: Line) -> Bool { line is :echo(echo) and not echo.is_blank() }
 
 // All the echoes so far, in order, counting the blanks.

@@ -84,6 +84,9 @@ pub fn Pair.line(self, slots: Slots) -> Text {
   lead + @call
 }
 
+// This is how she greets the barn when she wakes.
+pub fn Pair.is_greeting(self) -> Bool { @call.starts_with("Good evening") }
+
 // Returns each way in which a player who has only heard the echo may write it.
 pub fn Pair.spellings(self) -> List<Text> {
   claim result.has(@echo)
