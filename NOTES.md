@@ -11,8 +11,6 @@
   loses her nerve, and doesn't call there until six echoes have been heard.
 - **When is dawn?** When you ask for it, when input ends, or when the night's hours run out.
 - **Should "go back" return to the last thing?** It turns her round, as "behind" does.
-- **Must she greet the barn before she questions it?** In about one night in nine, "Good evening,
-  barn!" is her second call.
 
 ## Rules that must always hold
 1. Every echo is the real closing sound of its line, and makes sense as a reply.
@@ -45,3 +43,4 @@
 - An empty line goes on round to the next thing that she hasn't asked, or to dawn if there's none.
 - At dawn, what she never asked is mapped from last year's memory, even if it has gone.
 - The barn itself answers twice at dusk, and has the last word at dawn.
+- "Good evening, barn!" is her first call, or she doesn't make it.

@@ -99,7 +99,9 @@ proof fn heard_lines_are_heard_echoes(lines: [Line]) {
 }
 
 pub fn Script.allows(self, echo: Echo) -> Bool {
-  not @has_echoed(echo.pair.sound) and (not echo.is_blank() or @is_ready_for_blanks())
+  not @has_echoed(echo.pair.sound)
+    and (not echo.is_blank() or @is_ready_for_blanks())
+    and (not echo.pair.is_greeting() or not @lines.any(line => line is :echo(_)))
 }
 
 // Sets a new verse apart from the one before.

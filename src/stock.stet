@@ -95,7 +95,10 @@ pub fn Pair.spellings(self) -> List<Text> {
 }
 
 pub type Answers = List<Pair> where it.all(pair => pair.mood != :missing)
-pub type Blanks = List<Pair> where it.all(pair => pair.mood == :missing)
+
+// A thing is called after dusk, when it's too late for the greeting.
+pub type Replies = List<Pair> where it.all(pair => pair.mood != :missing and not pair.is_greeting())
+pub type Blanks = List<Pair> where it.all(pair => pair.mood == :missing and not pair.is_greeting())
 
 pub type Level = wall | roof | floor
 
@@ -104,7 +107,7 @@ pub data Thing {
   level: Level,
   was: Text,        // what it did last autumn, in three beats
   map: List<Text>,  // its couplet in the dawn poem, with the slots {Where} and {Mistake}
-  pairs: Answers,   // empty if it's never there
+  pairs: Replies,   // empty if it's never there
   blanks: Blanks,   // empty if it's never gone
 }
 
