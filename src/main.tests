@@ -259,3 +259,18 @@ test "she says good evening first, or not at all" with scenarios {
     ]
   })
 }
+
+test "the scarecrow is asked how he flitted, which lit can answer" with scenarios {
+  with_barn(() => {
+    page = transcript("--seed 22 --quick", "\n\n\nlit\ndawn\n")
+    expect page.contains("  Dear scarecrow, on the Fifth, how did you flit?\n     .     .  ___.\n")
+    expect replies(page)[3..] == ["8:45 {heard_it}", "8:45 Dawn: her map"]
+  })
+}
+
+test "the lantern's paint keeps to the beat" with scenarios {
+  with_barn(() => {
+    page = transcript("--seed 77 --quick", "n\ndawn\n")
+    expect page.contains("\n  The lantern's painted red, and none too soon.\n")
+  })
+}
