@@ -209,3 +209,15 @@ test "no line's beat or echo depends on a word that the two accents say differen
     + with_plurals(said_differently).filter(word => not words.closing_sound(word).is_empty())
   expect unsafe == []
 }
+
+// The ear lets "has" take a beat anywhere, but plain speech gives it to a heavy word that follows.
+fn leans_on_has(clause: Str) -> Bool {
+  syllables = prosody.syllables_of(words, clause)
+  syllables.size > 4 and syllables[3].spelling == "has" and syllables[4].weight == :heavy
+}
+
+test "no mistake but two takes the beat from a heavy word and gives it to has" {
+  // Rewording these would change nights that the owner wants kept word for word.
+  kept: List<Text> = ["the mirror has nine lives", "the tractor has new shoes"]
+  expect all_pairs().filter_map(pair => pair.mistake).filter(leans_on_has) == kept
+}
