@@ -21,7 +21,7 @@
 / needs neigh next niece nor north note nude oaks odd of oh oils once one or our ouse owl owl's owns
 / paints pairs pane pass past pays peck peg perch pier pines pink pipes plans play plays plead points poor
 / popped posh post prank pranks prays press prince punt pups put quay queen quite quotes race rare
-/ reach read real reign rents rhymes ride rides ritz roam roar role rooks rooms rose row ruff rugs
+/ reach read real red reign rents rhymes ride rides ritz roam roar role rooks rooms rose row ruff rugs
 / run rungs runs sack sacked sacks safe sage sail sailed saint sang sat save says scent school seams
 / seas seized self send sent serves set shade shake shakes shall shares sharp shave she she's ships
 / shirts shoes shop shops short should show shown shut sides silk sing sings skipped slang slates sleeves
@@ -56,7 +56,7 @@
 /x meadows memoirs merits mermaid merry midges midnight minstrel mirror mirror's misted mister modern moment monday
 /x mountain mousetrap mousetrap's moving mustn't myra nearly neighbour newly nicely nicer nighties
 /x noble nobly nodding nosebag nosy noted nothing notion offers oilskin oilskin's oldest onions
-/x organ organ's others packing palace papers pardon paris party pencil penthouse people perfect
+/x organ organ's others packing painted palace papers pardon paris party pencil penthouse people perfect
 /x pester piglet piglet's pious pitchfork pitchfork's planning playing plenty pockets poems poet
 /x poets polished polka pony pony's portrait posing pouring puddle puddle's puppies question quiet
 /x rafter rafter's ragtime rather reading really reason resting richer rightly ripping rises rising river

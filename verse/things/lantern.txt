@@ -17,7 +17,7 @@ mistake    the lantern needs a bat
 call       And what's the secret of your cheerful flicker?
 confess    Liquor.
 hope       A lick of paint! There's nothing does it quicker.
-mistake    the lantern has new paint
+mistake    the lantern's painted red
 
 call       What's left of moths who come to see you flash?
 confess    Ash.

@@ -39,7 +39,7 @@ confess    Pose.
 hope       For artists! Well, I hope they've caught your nose.
 mistake    the scarecrow's posing nude
 
-call       Dear scarecrow, on the Fifth, what made you flit?
+call       Dear scarecrow, on the Fifth, how did you flit?
 missing    Lit.
 hope       He went out with the boys, and was a hit.
 mistake    the scarecrow's with the boys
