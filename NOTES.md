@@ -1,17 +1,5 @@
 # Notes
 
-## Open questions
-- **Whose accent decides what a line's closing sound is?** The spec doesn't say. A pair has to work
-  both in southern English and in General American, so the lexicon keeps every `r` and keeps apart
-  the vowels that either accent keeps apart. Two echoes count as the same if either accent merges
-  them.
-- **How strictly should a line "scan aloud"?** It has to scan with no special emphasis. So "At my
-  age!" can't have its beat on "my", though a reader could put it there.
-- **What makes "by then you can hear the missing word" true, if you face a gone thing first?** She
-  loses her nerve, and doesn't call there until six echoes have been heard.
-- **When is dawn?** When you ask for it, when input ends, or when the night's hours run out.
-- **Should "go back" return to the last thing?** It turns her round, as "behind" does.
-
 ## Rules that must always hold
 1. Every echo is the real closing sound of its line, and makes sense as a reply.
 2. Every line of verse scans aloud.
@@ -24,6 +12,15 @@
    takes time or ends the night.
 
 ## Other rules
+- A pair has to work both in southern English and in General American, so the lexicon keeps every
+  `r` and keeps apart the vowels that either accent keeps apart. Two echoes count as the same if
+  either accent merges them.
+- "Tin." is a true echo of "bulletin", since the verse gives that syllable a beat.
+- A line has to scan with no special emphasis. So "At my age!" can't have its beat on "my", though a
+  reader could put it there.
+- She's shy of a thing that has gone, and doesn't call there until six echoes have been heard.
+- Dawn comes when you ask for it, when input ends, or when the night's hours run out. A blank on
+  the last turn doesn't put it off.
 - A barn has ten spots: the eight compass points, up and down. Each is a different distance away,
   from 1 to 10 wingbeats. The thing on the floor is never one of the three that have gone.
 - An echo waits 0.2 s, plus 0.18 s for each wingbeat, even if output isn't a terminal. Only
@@ -39,7 +36,8 @@
   that spelling and any in verse/spellings.txt get a quiet acknowledgement. Before then they aren't
   understood, and nor is a longer word that only ends in the sound, such as "remember" for "Ember."
 - No spelling of a missing word is also a command or a thing's name.
-- `left` and `right` turn one compass point, from the last one that she faced.
+- `left` and `right` turn one compass point, from the last one that she faced. "Go back" turns her
+  round, as `behind` does, and doesn't return to the last thing.
 - An empty line goes on round to the next thing that she hasn't asked, or to dawn if there's none.
 - At dawn, what she never asked is mapped from last year's memory, even if it has gone.
 - The barn itself answers twice at dusk, and has the last word at dawn.

@@ -274,3 +274,13 @@ test "the lantern's paint keeps to the beat" with scenarios {
     expect page.contains("\n  The lantern's painted red, and none too soon.\n")
   })
 }
+
+test "go back turns her round" with scenarios {
+  with_barn(() => {
+    expect replies(transcript("--seed 5 --quick", "n\ngo back\ndawn\n")) == [
+      "8:00 North: the piglet, 2 wingbeats off",
+      "8:15 South: the saddle, 9 wingbeats off",
+      "8:30 Dawn: her map",
+    ]
+  })
+}
