@@ -27,8 +27,9 @@
   `--quick` skips that.
 - The night runs from 8:00 to 6:00, at a quarter of an hour a turn, so dawn comes after 40 turns at
   the latest. `map`, `help` and lines that she doesn't understand take no time.
-- She overlooks case, spaces and punctuation in a command, and nothing else. A line with a digit, an
-  accent or an arrow key in it isn't understood, and nor is one of 4,096 bytes or more.
+- She overlooks case, spaces and punctuation in a command or an answer, and nothing else. A straight
+  apostrophe counts as a letter. A line with a digit, an accent or an arrow key in it isn't
+  understood, and nor is one of 4,096 bytes or more.
 - A verse has two echoes while its thing has two left. When a thing has none, she just nods to it.
 - Once she has made a mistake, every verse repeats one. The exceptions are her first verse to a gone
   thing, and any in which she's too shy to call it.

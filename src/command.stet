@@ -51,7 +51,7 @@ fn is_plain(char: Char) -> Bool {
     or (unicode.is_punctuation_or_symbol(char) and char != '\u{fffd}')
 }
 
-// Whether the line is these words, with nothing else but capitals, spaces and punctuation.
+// Whether the line is these words, in any case, with any spaces and punctuation between them.
 spec fn is_typing_of(line: Str, answer: Str) -> Bool {
   line.chars.all(is_plain) and lexicon.spellings(line) == lexicon.spellings(answer)
 }
