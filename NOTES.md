@@ -2,7 +2,7 @@
 
 ## Rules that must always hold
 1. Every echo is the real closing sound of its line, and makes sense as a reply.
-2. Every line of verse scans aloud.
+2. Every line of verse scans aloud, and rhymes, in every direction.
 3. No echo comes twice in a night, even under another spelling.
 4. Within a seed, things stay put, whatever I type.
 5. A farther thing answers later, and farther across the line.
@@ -10,6 +10,9 @@
 7. Her mistakes come back in later verses, and she only repeats mistakes that she has made.
 8. Once a blank has been shown, typing its word is always taken as my answer. It never turns her,
    takes time or ends the night.
+9. She learns that a thing has gone only when I've answered two of its blanks and told her. After
+   that she never calls to it, or repeats a mistake about it.
+10. `hint` and `tell` reveal nothing about a thing that hasn't shown a blank.
 
 ## Other rules
 - A pair has to work both in southern English and in General American, so the lexicon keeps every
@@ -26,20 +29,40 @@
 - An echo waits 0.2 s, plus 0.18 s for each wingbeat, even if output isn't a terminal. Only
   `--quick` skips that.
 - The night runs from 8:00 to 6:00, at a quarter of an hour a turn, so dawn comes after 40 turns at
-  the latest. `map`, `help` and lines that she doesn't understand take no time.
-- She overlooks case, spaces and punctuation in a command or an answer, and nothing else. A straight
-  apostrophe counts as a letter. A line with a digit, an accent or an arrow key in it isn't
-  understood, and nor is one of 4,096 bytes or more.
+  the latest. Facing a thing is a turn, and so is telling her about one. Nothing else takes time,
+  not even a `tell` that's refused.
+- She overlooks case, spaces and punctuation in a command or an answer, and nothing else. But "tell",
+  "her" and "about" have to be whole words. A straight apostrophe counts as a letter. A line with a
+  digit, an accent or an arrow key in it isn't understood, and nor is one of 4,096 bytes or more.
 - A verse has two echoes while its thing has two left. When a thing has none, she just nods to it.
 - Once she has made a mistake, every verse repeats one. The exceptions are her first verse to a gone
-  thing, and any in which she's too shy to call it.
+  thing, any in which she's too shy to call it, and those about a thing that she knows has gone.
 - A blank has an underscore for each letter of the verse's own spelling. Once it has been shown,
-  that spelling and any in verse/spellings.txt get a quiet acknowledgement. Before then they aren't
+  that spelling and any in verse/spellings.txt answer it. Before then they aren't
   understood, and nor is a longer word that only ends in the sound, such as "remember" for "Ember."
+- The night's first verse with a blank is followed by an invitation to type the word, unless it was
+  the 40th turn. From then on, `help` ends with it too.
+- A blank counts once, however often it's answered. A thing is ready when two of its blanks have
+  been answered, until she's told about it. The reply gives the word in the verse's spelling, and
+  says that I need one more, or that the thing is ready, or nothing further if she has been told.
+- While a shown blank is unanswered, the reply to a line that isn't understood mentions `hint`.
+- `hint` lists the unanswered blanks by thing. A thing keeps the place of the first blank that it
+  showed, even once that one is answered. A hint isn't an echo, and has no pause.
+- `tell` takes a direction or a name from the map. Alone, it means the ready thing whose word I
+  typed last, and a word that I type again counts for that. With anything else, such as `tell left`
+  or "tell her to go west", it isn't understood.
+- A `tell` is refused in the same words whether the thing is there, gone, or already told.
+- Telling doesn't change where she faces. She takes the news in four lines, with no echo and no
+  mistake. Her other mistakes stay, and the thing still counts as asked.
+- Facing a told thing gets its heading and one fixed couplet. It shows no more blanks, but one
+  that's already shown can still be answered, so her lines about it never give such a word away.
 - No spelling of a missing word is also a command or a thing's name.
 - `left` and `right` turn one compass point, from the last one that she faced. "Go back" turns her
   round, as `behind` does, and doesn't return to the last thing.
 - An empty line goes on round to the next thing that she hasn't asked, or to dawn if there's none.
 - At dawn, what she never asked is mapped from last year's memory, even if it has gone.
+- If any blank was shown, a tally comes before the poem. A told thing gets its true couplet, and an
+  untold one stays hopeful, even if it's ready. The poem ends on "You." just when she was told about
+  all three. Telling her just before dawn changes nothing else in it.
 - The barn itself answers twice at dusk, and has the last word at dawn.
 - "Good evening, barn!" is her first call, or she doesn't make it.
