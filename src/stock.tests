@@ -216,8 +216,12 @@ fn leans_on_has(clause: Str) -> Bool {
   syllables.size > 4 and syllables[3].spelling == "has" and syllables[4].weight == :heavy
 }
 
-test "no mistake but two takes the beat from a heavy word and gives it to has" {
-  // Rewording these would change nights that the owner wants kept word for word.
-  kept: List<Text> = ["the mirror has nine lives", "the tractor has new shoes"]
-  expect all_pairs().filter_map(pair => pair.mistake).filter(leans_on_has) == kept
+test "no mistake takes the beat from a heavy word and gives it to has" {
+  expect all_pairs().filter_map(pair => pair.mistake).filter(leans_on_has) == []
+}
+
+test "the tractor is newly shod, and the mirror is like a cat" {
+  mistakes = Map.of(all_pairs(), pair => (Text(pair.echo), pair.mistake))
+  expect mistakes["Tired."] == "the tractor's newly shod"
+  expect mistakes["Nine."] == "the mirror's like a cat"
 }

@@ -3,7 +3,7 @@
 / a acts ah aim am an and are arms as ask asked at ay bad badge bail baked ball bar bard barn barred
 / bat bath be beam bear beasts beats beau been beer bells bess bet birds blew blink blow board boat
 / book booked books boom both bought box boy boys brass brave bride bring broke brooch brook
-/ burrs but cake cakes calf called calls calm came camp can't card cards cart catch caught chairs
+/ burrs but cake cakes calf called calls calm came camp can't card cards cart cat catch caught chairs
 / cheers chef chest churn churn's claim clause clear cleared climb close cock comb comes cook cool
 / couch could count coup court cracks crowd crown cruise crumb cup curl d'you damp dance dare dawn
 / day's days de deaf did dig dims dine dines djinn does don't dotes draught draughts drawn draws
@@ -24,7 +24,8 @@
 / reach read real red reign rents rhymes ride rides ritz roam roar role rooks rooms rose row ruff rugs
 / run rungs runs sack sacked sacks safe sage sail sailed saint sang sat save says scent school seams
 / seas seized self send sent serves set shade shake shakes shall shares sharp shave she she's ships
-/ shirts shoes shop shops short should show shown shut sides silk sing sings skipped slang slates sleeves
+/ shirts shod shoes shop shops short should show shown
+/ shut sides silk sing sings skipped slang slates sleeves
 / slept slim smell smooth socks soft song songs sort sounds soup soups south spa spin splits spread
 / spring stacked stage stairs staked stand stay steed stood straight stream stretch stretched
 / strolled struck such sums sure swayed sweet tact take takes tales talk tamed tames tan tarts

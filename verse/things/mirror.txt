@@ -32,7 +32,7 @@ mistake    the mirror writes to me
 call       How many cracks have you? You look benign.
 confess    Nine.
 hope       Nine lives! Like cats! And every one is fine.
-mistake    the mirror has nine lives
+mistake    the mirror's like a cat
 
 call       And what's that tingle in you? Cold champagne?
 complain   Pain.

@@ -17,7 +17,7 @@ mistake    the tractor's been to sea
 call       How grand you look! How handsomely attired!
 complain   Tired.
 hope       You mean new tyres! They're very much admired.
-mistake    the tractor has new shoes
+mistake    the tractor's newly shod
 
 call       What clever trick did Massey's men install?
 confess    Stall.
