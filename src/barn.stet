@@ -76,3 +76,8 @@ fn fits(thing: Thing, direction: Direction, is_gone: Bool) -> Bool {
 }
 
 pub fn Barn.spot(self, direction: Direction) -> read Spot { @spots[Int(direction)] }
+
+// Returns the spot that an echo has come from.
+pub fn Barn.spot_at(self, distance: Distance) -> read Spot {
+  @spots.first_where(spot => spot.distance == distance) else panic("each distance has a thing")
+}

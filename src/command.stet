@@ -3,8 +3,9 @@ import unicode
 import ./barn { Direction }
 import ./lexicon
 import ./night { Night }
+import ./script { Echo }
 
-pub type Command = face(Direction) | map | help | dawn | missing_word | unknown
+pub type Command = face(Direction) | map | help | dawn | missing_word(Echo) | unknown
 
 pub const help = """
   Type where she should face: n, ne, e, se, s, sw, w, nw, up or down.
@@ -34,13 +35,9 @@ fn gist(line: Str) -> Text {
   lexicon.spellings(line).filter(each => not filler.has(each)).join("")
 }
 
-// Whether this is the word that a blank has stood for tonight, in any of its spellings.
-fn is_missing(word: Str, night: Night) -> Bool {
-  night.script.lines.any(line => {
-    line is :echo(echo)
-      and echo.is_blank()
-      and echo.pair.spellings().any(each => gist(each) == word)
-  })
+// Returns the blank that has stood for this word tonight, in any of its spellings.
+fn blank_for(word: Str, night: Night) -> Echo? {
+  night.script.blanks().first_where(blank => blank.pair.spellings().any(each => gist(each) == word))
 }
 
 // Splitting a line into words drops all but its English letters, so the rest has to be meaningless.
@@ -61,24 +58,22 @@ pub fn parse(line: Str, night: Night) -> Command {
   claim every shown in night.script.lines {
     if shown is :echo(echo) and echo.is_blank() {
       every spelling in echo.pair.spellings() {
-        if is_typing_of(line, spelling) { result == :missing_word }
+        if is_typing_of(line, spelling) { result is :missing_word(_) }
       }
     }
   }
 
   // Nothing else is, and nor is that word any sooner.
-  claim if result == :missing_word {
-    any shown in night.script.lines {
-      shown is :echo(echo)
-        and echo.is_blank()
-        and any spelling in echo.pair.spellings() { gist(line) == gist(spelling) }
-    }
+  claim if result is :missing_word(blank) {
+    night.script.lines.has(:echo(blank))
+      and blank.is_blank()
+      and any spelling in blank.pair.spellings() { gist(line) == gist(spelling) }
   }
 
   if not line.chars.all(is_plain) { return :unknown }
 
   word = gist(line)
-  if is_missing(word, night) { return :missing_word }
+  if blank_for(word, night) is some(blank) { return :missing_word(blank) }
   if line.is_blank() {
     return if her_choice(night) is some(next) { :face(next) } else { :dawn }
   }

@@ -51,10 +51,10 @@ expect parse(each("12", "the", "north south", "é"), Night(1)) == :unknown
 test "a missing word is recognised once its blank has been left" {
   var night = Night(1)
   gone = copy night.barn.spots.first_where(spot => spot.is_gone) else panic("three have gone")
-  expect gone.pairs().all(pair => parse(pair.echo, night) != :missing_word)
+  expect gone.pairs().all(pair => parse(pair.echo, night) is not :missing_word(_))
 
   while parse("", night) is :face(direction) { night.face(direction) }
-  expect gone.pairs().any(pair => parse(pair.echo, night) == :missing_word)
+  expect gone.pairs().any(pair => parse(pair.echo, night) is :missing_word(_))
 }
 
 // Returns nights at dusk whose barns have every thing between them, and every blank.
@@ -84,9 +84,10 @@ test "each spelling of a blank means nothing until it's shown, and is an answer 
       night.face(Direction.all[turn % 10])
       for blank in blanks {
         is_shown = night.script.lines.has(:verse(blank.call))
-        expected = if is_shown { Command.missing_word } else { :unknown }
         for word in blank.spellings() {
-          expect "{word} is {parse(word, night)}" == "{word} is {expected}"
+          command = parse(word, night)
+          is_its_answer = command is :missing_word(echo) and echo.pair == blank
+          expect (word, is_its_answer, command == :unknown) == (word, is_shown, not is_shown)
         }
 
         if is_shown { answered.add(blank.call) }
@@ -94,7 +95,7 @@ test "each spelling of a blank means nothing until it's shown, and is an answer 
     }
 
     // If a blank's word were one that she skips, such as "look", this would be its answer too.
-    expect parse("", night) != :missing_word
+    expect parse("", night) is not :missing_word(_)
   }
 
   expect answered.size == blanks.size
@@ -110,7 +111,7 @@ test "a word is an answer if it sounds just like a blank that's been shown, and 
     for turn in 0..30 { night.face(Direction.all[turn % 10]) }
 
     shown = all_blanks().filter(blank => night.script.lines.has(:verse(blank.call)))
-    answers = heard.keys().filter(word => parse(word, night) == :missing_word)
+    answers = heard.keys().filter(word => parse(word, night) is :missing_word(_))
     expect answers == heard.keys().filter(word => shown.any(blank => blank.sound == heard[word]))
   }
 }

@@ -5,6 +5,7 @@ import ./chart
 import ./command { Command }
 import ./grammar
 import ./night { Night }
+import ./puzzle
 import ./script { Line, Script }
 import ./stage
 
@@ -85,7 +86,10 @@ fn play(seed: Int, is_quick: Bool) {
       :help => Console.print("\n{command.help}")
       :unknown =>
         Console.print("She begs your pardon. Try a direction, such as north, or \"help\".")
-      :missing_word => Console.print("You heard it too. Best not to tell her.")
+      :missing_word(blank) => {
+        night.answer(blank)
+        Console.print(puzzle.acknowledgement(night, blank))
+      }
       :dawn => break
     }
 

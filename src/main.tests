@@ -175,7 +175,13 @@ test "what's printed keeps the rules through the longest night" with scenarios {
   })
 }
 
-const heard_it = "You heard it too. Best not to tell her."
+fn one_more(word: Str) -> Text {
+  "\"{word}.\" You heard it too. One more, and you could tell her."
+}
+
+fn ready(word: Str, name: Str) -> Text {
+  "\"{word}.\" You heard it too. Now \"tell\" her about the {name}, or let her hope."
+}
 
 // Returns the time at each prompt, and the first line that was printed after it.
 fn replies(page: Str) -> List<Text> {
@@ -196,7 +202,7 @@ test "the owl's missing word is taken as an answer, and left still turns her" wi
     page = transcript("--seed 2 --quick", "ne\ne\nup\nspare\nleft\ndawn\n")
     expect page.contains(verse)
     expect replies(page)[3..] == [
-      "8:45 {heard_it}",
+      "8:45 {one_more("Spare")}",
       "8:45 North-east: the milk churn, 2 wingbeats off",
       "9:00 Dawn: her map",
     ]
@@ -212,9 +218,9 @@ test "flew and flu count for the woodpile's flue, but not before its blank" with
     expect replies(page)[2..] == [
       "8:30 {pardon}",
       "8:30 West: the woodpile, 5 wingbeats off",
-      "8:45 {heard_it}",
-      "8:45 {heard_it}",
-      "8:45 {heard_it}",
+      "8:45 {one_more("Flue")}",
+      "8:45 {one_more("Flue")}",
+      "8:45 {one_more("Flue")}",
       "8:45 {pardon}",
       "8:45 Dawn: her map",
     ]
@@ -230,10 +236,10 @@ test "the tractor's words count however they're spelled, and no others do" with 
     expect replies(page)[2..] == [
       "8:30 {pardon}",
       "8:30 North-east: the tractor, 3 wingbeats off",
-      "8:45 {heard_it}",
-      "8:45 {heard_it}",
-      "8:45 {heard_it}",
-      "8:45 {heard_it}",
+      "8:45 {one_more("Towed")}",
+      "8:45 {one_more("Towed")}",
+      "8:45 {ready("Air", "tractor")}",
+      "8:45 {ready("Air", "tractor")}",
       "8:45 {pardon}",
       "8:45 {pardon}",
       "8:45 Dawn: her map",
@@ -264,7 +270,7 @@ test "the scarecrow is asked how he flitted, which lit can answer" with scenario
   with_barn(() => {
     page = transcript("--seed 22 --quick", "\n\n\nlit\ndawn\n")
     expect page.contains("  Dear scarecrow, on the Fifth, how did you flit?\n     .     .  ___.\n")
-    expect replies(page)[3..] == ["8:45 {heard_it}", "8:45 Dawn: her map"]
+    expect replies(page)[3..] == ["8:45 {one_more("Lit")}", "8:45 Dawn: her map"]
   })
 }
 
@@ -281,6 +287,19 @@ test "go back turns her round" with scenarios {
       "8:00 North: the piglet, 2 wingbeats off",
       "8:15 South: the saddle, 9 wingbeats off",
       "8:30 Dawn: her map",
+    ]
+  })
+}
+
+test "each thing needs two of its own words, and a word counts once" with scenarios {
+  with_barn(() => {
+    page = transcript("-q -s 2", "ne\ne\nw\nn\nflue\nloan\nflew\nember\nloan\ndawn\n")
+    expect replies(page)[4..9] == [
+      "9:00 {one_more("Flue")}",
+      "9:00 {one_more("Loan")}",
+      "9:00 {one_more("Flue")}",
+      "9:00 {ready("Ember", "woodpile")}",
+      "9:00 {one_more("Loan")}",
     ]
   })
 }

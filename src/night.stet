@@ -11,6 +11,9 @@ const barn_distance: Distance = 5
 // With this many mistakes about other things in her head, she starts to explain one by another.
 const mistakes_to_tangle = 6
 
+// It takes this many of a thing's missing words to earn the choice of telling her.
+const answers_to_tell = 2
+
 // A March night runs from eight to six, and each turn takes a quarter of an hour.
 const dusk_hour = 20
 const turns_per_hour = 4
@@ -22,6 +25,7 @@ pub type Night {
   pub readonly barn: Barn,
   pub readonly script: Script,
   pub readonly faced: List<Direction> = [],  // one for each turn
+  pub readonly answered: List<Echo> = [],    // each blank once, with the latest to be typed last
   mistakes: List<Mistake> = [],
   composer: Composer,
   rng: random.Rng,
@@ -144,6 +148,18 @@ fn Night.revisit(edit self, spot: Spot, mistake: Str) {
   rule = if is_spent { "spent" } else { "again" }
   @compose(if spot.is_gone { "{rule}-gone" } else { rule }, slots)
   @question_twice(spot)
+}
+
+// The player has typed the word of a blank that was shown.
+pub fn Night.answer(edit self, blank: Echo) {
+  @answered.retain(earlier => earlier != blank)
+  @answered.push(blank)
+}
+
+// Whether the player could tell her about the thing in this direction.
+pub fn Night.is_ready(self, direction: Direction) -> Bool {
+  distance = @barn.spot(direction).distance
+  @answered.count(blank => blank.distance == distance) >= answers_to_tell
 }
 
 pub fn Night.is_over(self) -> Bool { @faced.size >= turns_per_night }

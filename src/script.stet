@@ -84,6 +84,11 @@ pub fn Script.has_echoed(self, sound: Str) -> Bool {
   @lines.any(line => line is :echo(echo) and echo.pair.sound == sound)
 }
 
+// Returns the blanks so far, in the order in which they were shown.
+pub fn Script.blanks(self) -> List<Echo> {
+  @lines.filter_map(line => if line is :echo(echo) and echo.is_blank() { echo } else { none })
+}
+
 pub fn Script.is_ready_for_blanks(self) -> Bool {
   claim result == (@echoes().count(echo => not echo.is_blank()) >= 6)
 
