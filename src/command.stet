@@ -5,7 +5,7 @@ import ./lexicon
 import ./night { Night }
 import ./script { Echo }
 
-pub type Command = face(Direction) | map | help | dawn | missing_word(Echo) | unknown
+pub type Command = face(Direction) | map | help | hint | dawn | missing_word(Echo) | unknown
 
 pub const help = """
   Type where she should face: n, ne, e, se, s, sw, w, nw, up or down.
@@ -93,6 +93,7 @@ pub fn parse(line: Str, night: Night) -> Command {
     "below" => :face(:down)
     "map" | "m" => :map
     "help" | "h" => :help
+    "hint" => :hint
     "dawn" | "sleep" | "quit" | "q" | "exit" => :dawn
     else => :unknown
   }

@@ -80,12 +80,13 @@ fn play(seed: Int, is_quick: Bool) {
   while not night.is_over() {
     Console.print("\n{chart.prompt(night)}")
     performed = night.script.lines.size
+    was_invited = night.has_shown_blank()
     match read_command(edit input, night) {
       :face(direction) => night.face(direction)
       :map => Console.print("\n{chart.draw(night)}")
-      :help => Console.print("\n{command.help}")
-      :unknown =>
-        Console.print("She begs your pardon. Try a direction, such as north, or \"help\".")
+      :help => Console.print("\n{puzzle.help(night)}")
+      :hint => Console.print(puzzle.hint(night))
+      :unknown => Console.print(puzzle.pardon(night))
       :missing_word(blank) => {
         night.answer(blank)
         Console.print(puzzle.acknowledgement(night, blank))
@@ -94,6 +95,9 @@ fn play(seed: Int, is_quick: Bool) {
     }
 
     perform(night.script.lines[performed..], is_quick)
+    if night.has_shown_blank() and not was_invited and not night.is_over() {
+      Console.print(puzzle.invitation)
+    }
   }
 
   performed = night.script.lines.size

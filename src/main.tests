@@ -210,6 +210,7 @@ test "the owl's missing word is taken as an answer, and left still turns her" wi
 }
 
 const pardon = "She begs your pardon. Try a direction, such as north, or \"help\"."
+const try_hint = `That's no direction, and no missing word. Try "hint" or "help".`
 
 test "flew and flu count for the woodpile's flue, but not before its blank" with scenarios {
   with_barn(() => {
@@ -221,7 +222,7 @@ test "flew and flu count for the woodpile's flue, but not before its blank" with
       "8:45 {one_more("Flue")}",
       "8:45 {one_more("Flue")}",
       "8:45 {one_more("Flue")}",
-      "8:45 {pardon}",
+      "8:45 {try_hint}",
       "8:45 Dawn: her map",
     ]
   })
@@ -300,6 +301,44 @@ test "each thing needs two of its own words, and a word counts once" with scenar
       "9:00 {one_more("Flue")}",
       "9:00 {ready("Ember", "woodpile")}",
       "9:00 {one_more("Loan")}",
+    ]
+  })
+}
+
+const invitation = `(If you can hear a missing word, type it. "hint" helps, and "tell" tells her.)`
+
+test "the first verse with a blank invites an answer, and so does help from then on"
+    with scenarios {
+  with_barn(() => {
+    // She's too shy to call the woodpile at first, so that verse has no blank.
+    expect not transcript("-q -s 2", "w\nne\ne\nhelp\n").contains(invitation)
+
+    page = transcript("-q -s 2", "ne\ne\nw\nn\nw\nhelp\n")
+    expect page.count(invitation) == 2
+    expect page.contains("I always knew.\n{invitation}\n\nIt's 8:45.")
+    expect page.contains("ends the night.\n{invitation}\n\nIt's 9:15.")
+  })
+}
+
+test "there's no invitation if dawn follows at once" with scenarios {
+  with_barn(() => {
+    for (turns_before, invitations) in [(38, 1), (39, 0)] {
+      page = transcript("-q -s 2", "down\n".repeat(turns_before) + "w\n")
+      expect page.count("_.\n") == 2 and page.count(invitation) == invitations
+    }
+  })
+}
+
+test "nonsense points to hint just while a blank is unanswered" with scenarios {
+  with_barn(() => {
+    page = transcript("-q -s 2", "ne\ne\nw\n{"x".repeat(5000)}\nflue\nsmoke\nember\nsmoke\nhint\n")
+    expect replies(page)[3..9] == [
+      "8:45 {try_hint}",
+      "8:45 {one_more("Flue")}",
+      "8:45 {try_hint}",
+      "8:45 {ready("Ember", "woodpile")}",
+      "8:45 {pardon}",
+      "8:45 No blank is waiting for a word.",
     ]
   })
 }

@@ -150,6 +150,8 @@ fn Night.revisit(edit self, spot: Spot, mistake: Str) {
   @question_twice(spot)
 }
 
+pub fn Night.has_shown_blank(self) -> Bool { not @script.blanks().is_empty() }
+
 // The player has typed the word of a blank that was shown.
 pub fn Night.answer(edit self, blank: Echo) {
   @answered.retain(earlier => earlier != blank)
