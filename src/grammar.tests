@@ -99,6 +99,20 @@ test "each thing's couplet in the map scans and rhymes" {
   }
 }
 
+test "the news of each thing that can go, and its true couplet, scan and rhyme in any direction" {
+  all_fillings = fillings()
+  for thing in stock.things {
+    sizes = if thing.blanks.is_empty() { (0, 0) } else { (4, 2) }
+    expect (thing.name, (thing.told.size, thing.truth.size)) == (thing.name, sizes)
+    if thing.blanks.is_empty() { continue }
+
+    expect slots_in(thing.told.join(" ")) == [] and slots_in(thing.truth.join(" ")) == ["where"]
+    for couplet in (thing.told + thing.truth).chunks(2) {
+      check_couplet(couplet.join(" / "), all_fillings)
+    }
+  }
+}
+
 fn slots_in(template: Str) -> List<Text> {
   names =
     pieces(template).filter_map(piece => if piece is :named(name, _) { Text(name) } else { none })
@@ -151,6 +165,7 @@ test "no mistake is written into the verse itself" {
   lines = rules.keys().flat_map(name => expansions("\{{name}}"))
     + pairs.flat_map(pair => [pair.call, pair.hope])
     + stock.things.flat_map(thing => thing.map + ["the {thing.name} {thing.was}"])
+    + stock.things.flat_map(thing => thing.told + thing.truth)
   text = lines.join("\n").lower_ascii()
   expect all_mistakes().filter(mistake => text.contains(mistake.lower_ascii())) == []
 }

@@ -105,10 +105,12 @@ pub type Level = wall | roof | floor
 pub data Thing {
   name: Text,  // two syllables, with the stress on the first
   level: Level,
-  was: Text,        // what it did last autumn, in three beats
-  map: List<Text>,  // its couplet in the dawn poem, with the slots {Where} and {Mistake}
-  pairs: Replies,   // empty if it's never there
-  blanks: Blanks,   // empty if it's never gone
+  was: Text,          // what it did last autumn, in three beats
+  map: List<Text>,    // its couplet in the dawn poem, with the slots {Where} and {Mistake}
+  told: List<Text>,   // the four lines in which she takes the news that it has gone
+  truth: List<Text>,  // its couplet in the dawn poem once she knows, with the slot {Where}
+  pairs: Replies,     // empty if it's never there
+  blanks: Blanks,     // empty if it's never gone
 }
 
 pub fn Thing.all_pairs(self) -> List<Pair> { @pairs + @blanks }
@@ -191,16 +193,23 @@ fn parse_spellings(text: Str) -> Map<Sound, List<Text>> {
   by_sound
 }
 
+fn lines_under(wanted: Str, paragraph: Paragraph) -> List<Text> {
+  paragraph.filter_map(((key, line)) => if key == wanted { line } else { none })
+}
+
 fn parse_thing(text: Str) -> Thing {
   blocks = paragraphs(text)
   head = blocks.first() else fail StockError.malformed("")
   [("thing", name), ("level", level), ("was", was), ..] = head else fail malformed(head)
+  if not head[3..].all(((key, _)) => key is "map" | "told" | "truth") { fail malformed(head) }
   pairs = blocks[1..].map(paragraph => parse_pair(paragraph))
   Thing {
     name,
     level: Level.from_name(level) else fail malformed(head),
     was,
-    map: head[3..].map(((key, line)) => if key == "map" { line } else { fail malformed(head) }),
+    map: lines_under("map", head),
+    told: lines_under("told", head),
+    truth: lines_under("truth", head),
     pairs: pairs.filter(pair => pair.mood != :missing),
     blanks: pairs.filter(pair => pair.mood == :missing),
   }

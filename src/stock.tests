@@ -23,6 +23,9 @@ test "a false echo, a false rhyme or a limping line is refused" {
   expect pair(trust, "Rust.", "A Russian! So robust.") fails StockError.stumbles(_)
   expect pair("Dear tractor, can I trust?", "Rust.", robust) fails StockError.stumbles(_)
   expect parse_thing("thing tractor\nlevel wall") fails StockError.malformed("thing tractor")
+  expect parse_thing("thing tractor\nlevel wall\nwas here\ntolled Oh.") fails StockError.malformed(
+    _
+  )
 }
 
 test "a reply that ends on the call's own word is refused" {
@@ -156,6 +159,24 @@ test "a thing that can be gone has two blanks, and she never says the missing wo
       said = lexicon.spellings("{pair.hope} {pair.mistake else ""}")
       expect not said.has(lexicon.spellings(pair.echo).join(" "))
     }
+  }
+}
+
+test "each of the thirteen things that can go has its own news and its own true couplet" {
+  can_go = things.filter(thing => not thing.blanks.is_empty())
+  expect can_go.size == 13
+  expect Set.of(can_go.flat_map(thing => thing.told + thing.truth)).size == 13 * 6
+  for thing in can_go {
+    expect thing.told[0].contains(thing.name) and thing.truth[1].contains(thing.name)
+  }
+}
+
+// Two answers are enough to tell her, so a third blank may still be waiting when she speaks.
+test "her lines about a thing with a third blank give none of its words away" {
+  for thing in things.filter(thing => thing.blanks.size > 2) {
+    said = " {lexicon.spellings((thing.told + thing.truth).join(" ")).join(" ")} "
+    answers = thing.blanks.flat_map(blank => blank.spellings())
+    expect answers.filter(word => said.contains(" {lexicon.spellings(word).join(" ")} ")) == []
   }
 }
 

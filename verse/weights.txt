@@ -8,8 +8,8 @@ article a an the
 light and as at but by for from if in like nor of or some than to with
 light he her him his i it its me my our she their them they us we you your
 light am are be been can could is may might must shall should was were will would
-light d'you he's i'd i'll i'm i've it's she's they'll they're they've we'll we're you'd you'll you're
-light you've
+light d'you he'd he's i'd i'll i'm i've it's she's they'd they'll they're they've we'll we're you'd
+light you'll you're you've
 
 # These are stressed or not, as the line needs. "Owl" and "churn" are the weak halves of names.
 # The ear can't refuse one of these anywhere, so a word belongs here only if plain speech has it both

@@ -3,6 +3,12 @@ level      roof
 was        sat swivelling her head
 map        {Where}, a face just like a plate.
 map        {Mistake}, at any rate.
+told       The barn owl's moved? She might have left a note.
+told       She used to look at me, and clear her throat.
+told       She ate my aunt, of course. But still, you know,
+told       One doesn't like to see a neighbour go.
+truth      {Where}, a feather on a beam.
+truth      The barn owl's moved. I rather miss her scream.
 
 call       Dear barn owl, at your suppers, do you pray?
 confess    Prey.

@@ -1,6 +1,12 @@
 thing      cradle
 level      wall
 was        stood rocking by itself
+told       The cradle's gone? A baby, down the lane?
+told       Then I am glad. I am. I shan't complain.
+told       It's only that I thought it rocked for me.
+told       They'll put the child the wrong way up, you'll see.
+truth      {Where}, a hush, a knitted sock.
+truth      The cradle's found a baby it can rock.
 
 call       Dear cradle, won't you sing a lullaby?
 missing    Bye.

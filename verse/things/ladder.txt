@@ -3,6 +3,12 @@ level      wall
 was        leaned, thinking of the loft
 map        {Where}, twelve rungs that reach the hay.
 map        {Mistake}, I'm glad to say.
+told       The ladder's gone next door? Then that is that.
+told       They've had our rake for years, and Grandpa's hat.
+told       I never had to climb him, having wings,
+told       But it was nice that someone leaned on things.
+truth      {Where}, two dents, and nothing more.
+truth      The ladder is on loan, and lives next door.
 
 call       Dear ladder, why so tense and highly strung?
 complain   Rung.

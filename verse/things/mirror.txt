@@ -3,6 +3,12 @@ level      wall
 was        leaned, copying the wall
 map        {Where}, a bat who sounds like me.
 map        {Mistake}, we both agree.
+told       The mirror fell? And every piece is lost?
+told       I heard it tinkle, but I blamed the frost.
+told       And what about the bat who lived inside?
+told       So plain, poor thing. But, goodness, how she tried.
+truth      {Where}, some glitter, swept up small.
+truth      The mirror fell. I'm one bat, after all.
 
 call       Dear mirror, and how well do you reflect?
 complain   Flecked.

@@ -1,6 +1,12 @@
 thing      piglet
 level      wall
 was        lay snoring in the straw
+told       The piglet's bacon? Streaky, do you mean?
+told       And it was I who said he looked too lean.
+told       He told me he was going into town.
+told       He'd had a bath. They'd even brushed him down.
+truth      {Where}, a trough, and not a squeak.
+truth      The piglet goes to breakfast twice a week.
 
 call       Dear piglet, is your future well secured?
 missing    Cured.

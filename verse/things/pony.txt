@@ -3,6 +3,12 @@ level      wall
 was        stood sighing in his hay
 map        {Where}, a warm and breathing hill.
 map        {Mistake}. It's such a thrill.
+told       The pony's sold? They took him to the fair,
+told       And looked inside his mouth, with people there?
+told       He never gave me much, except his sighs,
+told       But no one ever kept such lovely flies.
+truth      {Where}, a halter, hanging slack.
+truth      The pony's sold. They never sell them back.
 
 call       Dear pony, shall we see a matinee?
 contradict Nay.

@@ -3,6 +3,12 @@ level      wall
 was        stood wintering indoors
 map        {Where}, a hat, and arms held out.
 map        {Mistake}, I have no doubt.
+told       They lit the scarecrow? Made him be the guy?
+told       And after all his trouble, keeping dry!
+told       He never scared a crow, on seven farms.
+told       It's hard to, when you stand with open arms.
+truth      {Where}, a void, about his height.
+truth      The scarecrow was a star, for just one night.
 
 call       Dear scarecrow, do the rooks show due respect?
 contradict Pecked.

@@ -1,6 +1,12 @@
 thing      sheepdog
 level      wall
 was        lay twitching in a dream
+told       The sheepdog's died? At Christmas? In his sleep?
+told       But who has had the heart to tell the sheep?
+told       He used to count them in, and count me too.
+told       I hope that someone told him, "That'll do."
+truth      {Where}, a collar on a hook.
+truth      The sheepdog's day is done. The sheep still look.
 
 call       Dear sheepdog, why so still? So woebegone?
 missing    Gone.

@@ -1,6 +1,12 @@
 thing      swallow
 level      roof
 was        sat packing for a trip
+told       The swallow's left? For Africa? That far?
+told       Without a coat? You know what swallows are.
+told       We shared the gnats. She did the days, you see,
+told       And always left the slowest ones for me.
+truth      {Where}, a cup of mud, to let.
+truth      The swallow's south, and hasn't written yet.
 
 call       Dear swallow, is my verse a shade high-flown?
 missing    Flown.

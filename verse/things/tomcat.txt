@@ -3,6 +3,12 @@ level      wall
 was        lay folded on a sack
 map        {Where}, a softness, with a tail.
 map        {Mistake}. I'll spread the tale.
+told       The tomcat's out of lives? But he had nine!
+told       He wasted five or six in chasing mine.
+told       He'd leap, and miss, and sit, and wash a toe.
+told       I wish, just once, I'd flown a little low.
+truth      {Where}, a sack, a dent, some fur.
+truth      The tomcat's out of lives, and out of purr.
 
 call       Dear tomcat, what's that cough? Would you prefer...
 complain   Fur.

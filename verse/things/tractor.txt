@@ -3,6 +3,12 @@ level      wall
 was        stood dreaming of the road
 map        {Where}, four wheels and one bad brake.
 map        {Mistake}, and no mistake.
+told       The tractor's towed? Not driven? On a chain?
+told       And backwards, I suppose, and in the rain.
+told       He always said he'd see the road one day.
+told       I hope they let him steer, a little way.
+truth      {Where}, some oil, and lots of air.
+truth      The tractor's towed. I swerve as if he's there.
 
 call       Dear tractor, are you something I can trust?
 confess    Rust.

@@ -1,6 +1,12 @@
 thing      turkey
 level      wall
 was        stood getting nicely plump
+told       The turkey was the dinner? Not the guest?
+told       He told me he was going to be dressed.
+told       And then a crust? And then a week of stew?
+told       They always said he'd go a long way, too.
+truth      {Where}, a wishbone on a shelf.
+truth      The turkey gave, at Christmas, of himself.
 
 call       Dear turkey, how was Christmas? Still unbeaten?
 missing    Eaten.

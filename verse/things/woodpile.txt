@@ -1,6 +1,12 @@
 thing      woodpile
 level      wall
 was        stood stacked against the cold
+told       The woodpile's burnt? The oak, the ash, the beech?
+told       I'd like a moment, please, before my speech.
+told       I thought the winter mild, and never guessed
+told       That it was him. He always did his best.
+truth      {Where}, some bark, a patch of dust.
+truth      The woodpile kept us warm, as woodpiles must.
 
 call       Dear woodpile, what's become of you? Remember?
 missing    Ember.
