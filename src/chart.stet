@@ -11,10 +11,19 @@ const rose: List<List<Direction?>> = [
   [:up, :down],
 ]
 
-// A thing keeps its question mark until she has called to it.
+// A thing keeps its question mark until she has called to it, and is put in brackets once she knows
+// that it has gone.
 fn cell(night: Night, direction: Direction) -> Text {
   name = night.barn.spot(direction).thing.name
-  "{label(direction).pad_start(4)} {name}{if night.unasked().has(direction) { "?" } else { "" }}"
+  marked = if night.told.has(direction) {
+    "({name})"
+  } else if night.unasked().has(direction) {
+    "{name}?"
+  } else {
+    name
+  }
+
+  "{label(direction).pad_start(4)} {marked}"
 }
 
 fn label(direction: Direction) -> Text {

@@ -5,7 +5,16 @@ import ./lexicon
 import ./night { Night }
 import ./script { Echo }
 
-pub type Command = face(Direction) | map | help | hint | dawn | missing_word(Echo) | unknown
+pub type Command =
+  | face(Direction)
+  | tell(Direction)
+  | nothing_to_tell
+  | map
+  | help
+  | hint
+  | dawn
+  | missing_word(Echo)
+  | unknown
 
 pub const help = """
   Type where she should face: n, ne, e, se, s, sw, w, nw, up or down.
@@ -33,6 +42,46 @@ fn her_choice(night: Night) -> Direction? {
 // Joining the words makes "north east", "north-east" and "northeast" the same.
 fn gist(line: Str) -> Text {
   lexicon.spellings(line).filter(each => not filler.has(each)).join("")
+}
+
+// Returns the direction that has this name, or whose thing has.
+fn named(word: Str, night: Night) -> Direction? {
+  for spot in night.barn.spots {
+    names = [spot.direction.name, spot.direction.short, spot.thing.name.replace(" ", "")]
+    if names.has(word) { return spot.direction }
+  }
+
+  match word {
+    "above" => :up
+    "below" => :down
+    else => none
+  }
+}
+
+// Returns the gist of what follows "tell her about", which is empty for "tell" or "tell her" alone.
+// Telling can't be undone, so "tell here" isn't "tell her e", and "tell her to go west" isn't news.
+fn told_about(line: Str) -> Text? {
+  words = lexicon.spellings(line)
+  if words.has("to") { return none }
+  said = words.filter(each => not filler.has(each))
+  match said {
+    ["tell", "about"] | ["tell", "her", "about"] => none
+    ["tell", "her", "about", ..] => said[3..].join("")
+    ["tell", "her", ..] | ["tell", "about", ..] => said[2..].join("")
+    ["tell", ..] => said[1..].join("")
+    else => none
+  }
+}
+
+fn telling(subject: Str, night: Night) -> Command {
+  candidates: List<Direction> = if subject.is_empty() {
+    night.answered.map(blank => night.barn.spot_at(blank.distance).direction)
+  } else {
+    [named(subject, night) else return :unknown]
+  }
+
+  direction = candidates.last_where(each => night.is_ready(each)) else return :nothing_to_tell
+  :tell(direction)
 }
 
 // Returns the blank that has stood for this word tonight, in any of its spellings.
@@ -79,18 +128,14 @@ pub fn parse(line: Str, night: Night) -> Command {
   }
 
   if line.trim() == "?" { return :help }
-  for spot in night.barn.spots {
-    names = [spot.direction.name, spot.direction.short, spot.thing.name.replace(" ", "")]
-    if names.has(word) { return :face(spot.direction) }
-  }
+  if named(word, night) is some(direction) { return :face(direction) }
+  if told_about(line) is some(subject) { return telling(subject, night) }
 
   match word {
     "left" => :face(turned(night, -1))
     "right" => :face(turned(night, 1))
     "behind" | "back" | "round" | "around" => :face(turned(night, compass_points / 2))
     "again" | "ahead" => :face(night.faced.last() else Direction.north)
-    "above" => :face(:up)
-    "below" => :face(:down)
     "map" | "m" => :map
     "help" | "h" => :help
     "hint" => :hint

@@ -144,3 +144,56 @@ test "she overlooks no control key, digit, accent or letter of a European alphab
 
   check_stray(night, '\u{fffd}')
 }
+
+// In this barn the woodpile (w) and the ladder (n) have gone, and each has shown two blanks.
+fn after_answering(words: [Str]) -> Night {
+  var night = Night(2)
+  for direction in [Direction.northeast, :east, :west, :north] { night.face(direction) }
+  for word in words {
+    :missing_word(blank) = parse(word, night) else panic("its blank has been shown")
+    night.answer(blank)
+  }
+
+  night
+}
+
+test "a ready thing can be told by its name or its direction, or by tell alone" {
+  typed = each(
+    "tell woodpile",
+    "tell w",
+    "tell her about the woodpile",
+    "Please, TELL her: wood-pile!",
+    "tell about the west",
+    "tell",
+    "tell her",
+  )
+  expect parse(typed, after_answering(["flue", "ember", "loan"])) == :tell(:west)
+  expect parse(typed, after_answering(["flue", "flew", "loan"])) == :nothing_to_tell
+}
+
+test "tell alone means the ready thing whose word was typed last, even if it was typed before" {
+  var night = after_answering(["loan", "flue", "ember", "taken"])
+  expect parse("tell", night) == :tell(:north)
+  night.tell(:north)
+  expect parse("tell", night) == :tell(:west) and parse("tell n", night) == :nothing_to_tell
+  expect parse("tell", after_answering(["loan", "flue", "ember", "taken", "flu"])) == :tell(:west)
+}
+
+test "she isn't told by a line that only looks like telling" {
+  typed =
+    each("tell her to go west", "tellw", "tell hern", "tell her about", "tell left", "tell woodpil")
+  expect parse(typed, after_answering(["flue", "ember", "loan", "taken"])) == :unknown
+}
+
+test "until a word is answered, tell is refused alike for what's there and what has gone" (
+  seed: Int,
+  turns: List<Direction>,
+) {
+  var night = Night(seed)
+  for direction in turns { night.face(direction) }
+  for spot in night.barn.spots {
+    for subject in [spot.direction.title, spot.direction.short, "her about the {spot.thing.name}"] {
+      expect parse("tell {subject}", night) == :nothing_to_tell
+    }
+  }
+}

@@ -133,6 +133,7 @@ const verse_rules: List<(Text, List<Text>, List<Text>)> = [
   ("shy", ["name", "where"], ["was"]),
   ("again-gone", ["mistake"], ["name", "was", "where"]),
   ("spent-gone", ["mistake"], ["name", "was", "where"]),
+  ("known-gone", ["name", "where"], ["was"]),
   ("dawn", [], []),
   ("map-gone", ["mistake", "where"], ["name", "was"]),
   ("map-unasked", ["name", "where"], ["was"]),

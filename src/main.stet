@@ -83,6 +83,8 @@ fn play(seed: Int, is_quick: Bool) {
     was_invited = night.has_shown_blank()
     match read_command(edit input, night) {
       :face(direction) => night.face(direction)
+      :tell(direction) => night.tell(direction)
+      :nothing_to_tell => Console.print("You have nothing to tell her.")
       :map => Console.print("\n{chart.draw(night)}")
       :help => Console.print("\n{puzzle.help(night)}")
       :hint => Console.print(puzzle.hint(night))

@@ -24,9 +24,10 @@ data Mistake { about: Direction, clause: Text }
 pub type Night {
   pub readonly barn: Barn,
   pub readonly script: Script,
-  pub readonly faced: List<Direction> = [],  // one for each turn
-  pub readonly answered: List<Echo> = [],    // each blank once, with the latest to be typed last
-  mistakes: List<Mistake> = [],
+  pub readonly faced: List<Direction> = [],  // one for each turn that isn't a telling
+  pub readonly answered: List<Echo> = [],  // each blank once, with the latest to be typed last
+  pub readonly told: List<Direction> = [],  // the things that she knows have gone
+  mistakes: List<Mistake> = [],  // all that she has made, even those that she has since dropped
   composer: Composer,
   rng: random.Rng,
 }
@@ -90,7 +91,9 @@ pub fn Night.face(edit self, direction: Direction) {
   spot = copy @barn.spot(direction)
   @faced.push(direction)
   @script.begin(heading(spot))
-  if @is_shy_of(direction) {
+  if @told.has(direction) {
+    @compose("known-gone", slots_for(spot))
+  } else if @is_shy_of(direction) {
     @compose("shy", slots_for(spot))
     @script.remark("She wants to hear a few more echoes before she calls there.")
   } else if @mistakes_about(direction).last() is some(mistake) {
@@ -108,7 +111,8 @@ fn Night.visit(edit self, spot: Spot) {
 
   var slots = slots_for(spot)
   memory = memory_rule(spot.distance)
-  var rumours = @mistakes.map(mistake => mistake.clause)
+  beliefs = @beliefs()
+  var rumours = beliefs.map(mistake => mistake.clause)
   if rumours.is_empty() or spot.is_gone {
     @compose(memory, slots)
     @question_twice(spot)
@@ -124,8 +128,8 @@ fn Night.visit(edit self, spot: Spot) {
     return
   }
 
-  subject = @mistakes.first_where(mistake => mistake.clause == rumour)?.about
-  rumours = @mistakes.filter(mistake => mistake.about != subject).map(mistake => mistake.clause)
+  subject = beliefs.first_where(mistake => mistake.clause == rumour)?.about
+  rumours = beliefs.filter(mistake => mistake.about != subject).map(mistake => mistake.clause)
   is_tangled = rumours.size >= mistakes_to_tangle and @rng.chance(0.5)
   if is_tangled { slots["other"] = @composer.pick(rumours) }
   @compose(if is_tangled { "tangle" } else { "news" }, slots)
@@ -162,14 +166,28 @@ pub fn Night.answer(edit self, blank: Echo) {
 pub fn Night.is_ready(self, direction: Direction) -> Bool {
   distance = @barn.spot(direction).distance
   @answered.count(blank => blank.distance == distance) >= answers_to_tell
+    and not @told.has(direction)
 }
 
-pub fn Night.is_over(self) -> Bool { @faced.size >= turns_per_night }
+// She takes the news that the thing has gone. It makes no random choice, so that the dawn poem is
+// otherwise what it would have been.
+pub fn Night.tell(edit self, direction: Direction) {
+  proved require @is_ready(direction)
+
+  thing = copy @barn.spot(direction).thing
+  @told.push(direction)
+  @script.begin("You tell her about the {thing.name}")
+  @script.say(thing.told)
+}
+
+fn Night.turns(self) -> Int { @faced.size + @told.size }
+
+pub fn Night.is_over(self) -> Bool { @turns() >= turns_per_night }
 
 // Returns the time on a twelve-hour clock, such as "8:15".
 pub fn Night.time(self) -> Text {
-  hour = (dusk_hour + @faced.size / turns_per_hour - 1) % 12 + 1
-  "{hour}:{(@faced.size % turns_per_hour * 60 / turns_per_hour).zero_pad(2)}"
+  hour = (dusk_hour + @turns() / turns_per_hour - 1) % 12 + 1
+  "{hour}:{(@turns() % turns_per_hour * 60 / turns_per_hour).zero_pad(2)}"
 }
 
 pub fn Night.is_shy_of(self, direction: Direction) -> Bool {
@@ -209,7 +227,12 @@ fn Night.say_filled(edit self, templates: [Text], slots: Slots) {
   @script.say(templates.map(line => grammar.fill(line, slots)))
 }
 
-// Returns what she has come to believe about the thing in this direction, oldest first.
+// Returns the mistakes that she hasn't dropped, oldest first.
+fn Night.beliefs(self) -> List<Mistake> {
+  @mistakes.filter(mistake => not @told.has(mistake.about))
+}
+
+// Returns all the mistakes that she has made about the thing in this direction, oldest first.
 fn Night.mistakes_about(self, direction: Direction) -> List<Text> {
   @mistakes.filter(mistake => mistake.about == direction).map(mistake => mistake.clause)
 }
@@ -295,6 +318,11 @@ fn Night.recite(edit self, spot: Spot) {
   claim @barn == old @barn and @script.extends(old @script, [])
 
   var slots = slots_for(spot)
+  if @told.has(spot.direction) {
+    @say_filled(spot.thing.truth, slots)
+    return
+  }
+
   mistakes = @mistakes_about(spot.direction)
   if mistakes.is_empty() {
     @compose("map-unasked", slots)

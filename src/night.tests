@@ -214,3 +214,36 @@ test "she never speaks of a thing that has gone as if it had answered, nor the o
     expect is_from("map-gone", poem[index + 1], spot) == spot.is_gone
   }
 }
+
+// Answers every blank of the thing in this direction that has been shown.
+fn answer_all(edit night: Night, direction: Direction) {
+  distance = night.barn.spot(direction).distance
+  for blank in night.script.blanks() {
+    if blank.distance == distance { night.answer(blank) }
+  }
+}
+
+// She's told as early as can be, so that most of her first visits, and all her gossip, come later.
+test "once she's told, she never calls to a thing or repeats a mistake about it, but keeps the rest" {
+  var night = Night(each(0..30))
+  gone = copy night.barn.spots.first_where(spot => spot.is_gone) else panic("three have gone")
+  for direction in [Direction.down, :down, gone.direction] { night.face(direction) }
+  answer_all(edit night, gone.direction)
+  start = night.script.lines.size
+  night.tell(gone.direction)
+  expect spoken(night.script.lines[start..]) == gone.thing.told
+
+  for turn in 0..36 {
+    direction = Direction.all[turn % 10]
+    is_first_silence = night.barn.spot(direction).is_gone and night.unasked().has(direction)
+    verse = next_verse(edit night, direction)
+    expect mistakes_in(verse).is_empty() == (direction == gone.direction or is_first_silence)
+    if direction == gone.direction { expect spoken(verse).size == 2 and verse.size == 4 }
+  }
+
+  night.end()
+  since = night.script.lines[start..]
+  expect not mistakes_in(since).any(mistake => mistake.contains(gone.thing.name))
+  expect not gone.thing.all_pairs().any(pair => spoken(since).has(pair.call))
+  check_by_ear(night.script.lines)
+}

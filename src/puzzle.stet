@@ -48,7 +48,9 @@ fn clue(blank: Echo) -> Text {
 pub fn acknowledgement(night: Night, blank: Echo) -> Text {
   spot = night.barn.spot_at(blank.distance)
   heard = "\"{blank.word()}\" You heard it too."
-  if night.is_ready(spot.direction) {
+  if night.told.has(spot.direction) {
+    heard
+  } else if night.is_ready(spot.direction) {
     "{heard} Now \"tell\" her about the {spot.thing.name}, or let her hope."
   } else {
     "{heard} One more, and you could tell her."

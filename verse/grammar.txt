@@ -119,6 +119,10 @@ spent-gone
   I listen for the {name}, all the same. / {Mistake}. It's not to blame.
   {Mistake}. I know, I know. / I'll only wait a moment, then I'll go.
 
+# She faces a thing that she has been told about.
+known-gone
+  {Where}, the {name} isn't there. / I dip a wing, politely, to the air.
+
 # She begins her map. A thing that answered has its own couplet there, in its file.
 dawn
   The slates go grey. I hang, and clear my nose, / And here's my map, so far as mapping goes.

@@ -11,7 +11,7 @@
 / couch could count coup court cracks crow crowd crown
 / cruise crumb crust cup curl d'you damp dance dare dawn
 / day's days de deaf dent dents did died dig dims
-/ dine dines djinn does don't dotes draught draughts drawn draws
+/ dine dines dip djinn does don't dotes draught draughts drawn draws
 / dread dreamed dress drinks drip drips drive dropped due dusk each earn earned ears east eight
 / feared feasts feat fed feed felt fetch fete few fifth fills find fir first five fixed fleet
 / fling fold fond foot for fore france free french fresh friends fringe from full fun gate gave get
@@ -106,7 +106,7 @@ x/ suppose surprise throughout towards unique upon without
 /xx opera principal probably raspberries sausages studying swivelling tournaments villagers
 /xx watertight wintering
 
-x/x another delightful eureka exactly invited politest potatoes reflecting together unlighted
+x/x another delightful eureka exactly invited politely politest potatoes reflecting together unlighted
 x/x vanilla whatever
 
 xx/ indisposed introduce overcome serenade
