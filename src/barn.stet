@@ -17,7 +17,7 @@ pub table Direction | short: Str | title: Str   | phrase: Str          | level: 
 }
 
 const spot_count = 10
-const gone_count = 3
+pub const gone_count = 3
 
 // In wingbeats. No two things are equally far, so each has its own pause and column.
 pub type Distance = Int where 1 <= it <= spot_count

@@ -85,3 +85,6 @@ fn Composer.expand(edit self, name: Str, slots: Slots) -> Text {
 pub fn Composer.compose(edit self, rule: Str, slots: Slots) -> List<Text> {
   @expand(rule, slots).split_text(" / ").map(line => Text(line))
 }
+
+// Makes the choices that composing would, so that later verses come out the same, but has no lines.
+pub fn Composer.pass_over(edit self, rule: Str, slots: Slots) { _ = @expand(rule, slots) }

@@ -162,7 +162,11 @@ test "every other rule is a fragment that some rule uses" {
 
 // The proof that she only repeats her own mistakes is about the slots.
 test "no mistake is written into the verse itself" {
-  pairs = stock.dusk + stock.gossip + stock.dawn + stock.things.flat_map(thing => thing.all_pairs())
+  pairs = stock.dusk
+    + stock.gossip
+    + stock.dawn
+    + stock.dawn_told
+    + stock.things.flat_map(thing => thing.all_pairs())
   lines = rules.keys().flat_map(name => expansions("\{{name}}"))
     + pairs.flat_map(pair => [pair.call, pair.hope])
     + stock.things.flat_map(thing => thing.map + ["the {thing.name} {thing.was}"])

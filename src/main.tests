@@ -179,6 +179,10 @@ fn one_more(word: Str) -> Text {
   "\"{word}.\" You heard it too. One more, and you could tell her."
 }
 
+fn tally(heard: Int, shown: Int, told: Int) -> Text {
+  "(Missing words heard: {heard} of {shown}. Things that she knows have gone: {told} of 3.)"
+}
+
 fn ready(word: Str, name: Str) -> Text {
   "\"{word}.\" You heard it too. Now \"tell\" her about the {name}, or let her hope."
 }
@@ -204,7 +208,7 @@ test "the owl's missing word is taken as an answer, and left still turns her" wi
     expect replies(page)[3..] == [
       "8:45 {one_more("Spare")}",
       "8:45 North-east: the milk churn, 2 wingbeats off",
-      "9:00 Dawn: her map",
+      "9:00 {tally(1, 2, 0)}",
     ]
   })
 }
@@ -223,7 +227,7 @@ test "flew and flu count for the woodpile's flue, but not before its blank" with
       "8:45 {one_more("Flue")}",
       "8:45 {one_more("Flue")}",
       "8:45 {try_hint}",
-      "8:45 Dawn: her map",
+      "8:45 {tally(1, 2, 0)}",
     ]
   })
 }
@@ -243,7 +247,7 @@ test "the tractor's words count however they're spelled, and no others do" with 
       "8:45 {ready("Air", "tractor")}",
       "8:45 {pardon}",
       "8:45 {pardon}",
-      "8:45 Dawn: her map",
+      "8:45 {tally(2, 2, 0)}",
     ]
   })
 }
@@ -271,7 +275,7 @@ test "the scarecrow is asked how he flitted, which lit can answer" with scenario
   with_barn(() => {
     page = transcript("--seed 22 --quick", "\n\n\nlit\ndawn\n")
     expect page.contains("  Dear scarecrow, on the Fifth, how did you flit?\n     .     .  ___.\n")
-    expect replies(page)[3..] == ["8:45 {one_more("Lit")}", "8:45 Dawn: her map"]
+    expect replies(page)[3..] == ["8:45 {one_more("Lit")}", "8:45 {tally(1, 2, 0)}"]
   })
 }
 
@@ -383,5 +387,19 @@ test "telling her can be the night's last turn" with scenarios {
     page = transcript("-q -s 2", "down\n".repeat(38) + "w\nflue\nember\npyre\ntell\nn\n")
     expect replies(page).last() == "5:45 You tell her about the woodpile"
     expect page.contains("\nDawn: her map\n") and not page.contains("\nNorth: ")
+  })
+}
+
+test "a tally comes before the poem, if any blank was shown" with scenarios {
+  with_barn(() => {
+    expect not transcript("-q -s 2", "w\nne\ne\ndawn\n").contains("Missing words")
+    for (answers, words, things) in [
+      ("", 0, 0),
+      ("flue\nflew\n", 1, 0),
+      ("flue\nember\ntell\n", 2, 1),
+    ] {
+      page = transcript("-q -s 2", "ne\ne\nw\nw\n{answers}dawn\n")
+      expect page.contains("\n\n{tally(words, 3, things)}\n\nDawn: her map\n")
+    }
   })
 }

@@ -297,7 +297,15 @@ pub fn Night.end(edit self) {
 
   // There's one more echo, the barn's own, and nothing comes after it.
   claim @script.echoes().size == (old @script).echoes().size + 1
-  claim @script.lines.last() is some(:echo(last)) and stock.dawn.has(last.pair)
+
+  // It's the one for a true map just if she has been told about all three things.
+  claim @script.lines.last() is some(:echo(last))
+    and if @told.size == 3 { stock.dawn_told.has(last.pair) } else { stock.dawn.has(last.pair) }
+
+  if @has_shown_blank() {
+    @script.break_stanza()
+    @script.remark(@tally())
+  }
 
   @script.begin("Dawn: her map")
   @compose("dawn", Map())
@@ -307,22 +315,23 @@ pub fn Night.end(edit self) {
   }
 
   @script.break_stanza()
-  farewell = @rng.choice(stock.dawn) else panic("verse/dawn.txt isn't empty")
+  farewells = if @told.size == barn.gone_count { stock.dawn_told } else { stock.dawn }
+  farewell = @rng.choice(farewells) else panic("neither of dawn's files is empty")
   echo = Echo { pair: farewell, distance: barn_distance }
   @script.say([farewell.hope])
   if not @script.allows(echo) { panic("dawn's echoes are nobody else's") }
   @script.call(echo, Map())
 }
 
+fn Night.tally(self) -> Text {
+  words = "Missing words heard: {@answered.size} of {@script.blanks().size}."
+  "{words} Things that she knows have gone: {@told.size} of {barn.gone_count}."
+}
+
 fn Night.recite(edit self, spot: Spot) {
   claim @barn == old @barn and @script.extends(old @script, [])
 
   var slots = slots_for(spot)
-  if @told.has(spot.direction) {
-    @say_filled(spot.thing.truth, slots)
-    return
-  }
-
   mistakes = @mistakes_about(spot.direction)
   if mistakes.is_empty() {
     @compose("map-unasked", slots)
@@ -330,5 +339,14 @@ fn Night.recite(edit self, spot: Spot) {
   }
 
   slots["mistake"] = @composer.pick(mistakes)
-  if spot.is_gone { @compose("map-gone", slots) } else { @say_filled(spot.thing.map, slots) }
+  if @told.has(spot.direction) {
+    // The hopeful couplet still takes its turn, or telling her would reshuffle the rest of the
+    // poem.
+    @composer.pass_over("map-gone", slots)
+    @say_filled(spot.thing.truth, slots_for(spot))
+  } else if spot.is_gone {
+    @compose("map-gone", slots)
+  } else {
+    @say_filled(spot.thing.map, slots)
+  }
 }

@@ -247,3 +247,43 @@ test "once she's told, she never calls to a thing or repeats a mistake about it,
   expect not gone.thing.all_pairs().any(pair => spoken(since).has(pair.call))
   check_by_ear(night.script.lines)
 }
+
+// Returns the couplets of the poem that she'd recite if dawn came now, and its last echo.
+fn poem_of(take night: Night) -> (List<Text>, Text) {
+  start = night.script.lines.size
+  night.end()
+  check_by_ear(night.script.lines[start..])
+  poem = night.script.lines[start..]
+  (spoken(poem).chunks(2).map(couplet => couplet.join(" / ")), echoes(poem)[0].word())
+}
+
+test "telling her just before dawn changes only that couplet, and the close if she knows all three" (
+  seed: Int,
+  turns: List<Direction>,
+) {
+  var night = played(seed, turns + [Direction.down, :down])
+  gone = night.barn.spots.filter(spot => spot.is_gone)
+  for spot in gone { night.face(spot.direction) }
+  hopeful = poem_of(night)
+  for spot in gone { answer_all(edit night, spot.direction) }
+  expect poem_of(night) == hopeful and hopeful.1 != "You."
+
+  // Each bit says whether she's told about one of the three.
+  for choice in 1..8 {
+    var wiser = copy night, expected = copy hopeful
+    for index, spot in gone {
+      if (choice >> index) % 2 == 0 { continue }
+      wiser.tell(spot.direction)
+      truth = grammar.fill(spot.thing.truth.join(" / "), slots_for(spot))
+      expected.0[1 + Int(spot.direction)] = truth
+    }
+
+    if choice == 7 {
+      expected.0[11] = "That is my map. It's sadder, but it's true. / "
+        + "What have you left, old barn, now friends are few?"
+      expected.1 = "You."
+    }
+
+    expect poem_of(wiser) == expected
+  }
+}

@@ -10,6 +10,7 @@ const weights_file: Str = embed "../verse/weights.txt"
 const dusk_file: Str = embed "../verse/dusk.txt"
 const gossip_file: Str = embed "../verse/gossip.txt"
 const dawn_file: Str = embed "../verse/dawn.txt"
+const dawn_told_file: Str = embed "../verse/dawn-told.txt"
 const spellings_file: Str = embed "../verse/spellings.txt"
 const thing_files: [(Str, Str)] = embed "../verse/things/"
 
@@ -17,6 +18,7 @@ pub const words = Lexicon(sounds_file, stresses_file, weights_file)
 pub const dusk: Answers = parse_pairs(dusk_file, is_gossip: false)
 pub const gossip: Answers = parse_pairs(gossip_file, is_gossip: true)
 pub const dawn: Answers = parse_pairs(dawn_file, is_gossip: false)
+pub const dawn_told: Answers = parse_pairs(dawn_told_file, is_gossip: false)
 pub const things: List<Thing> = thing_files.map(((_, text)) => parse_thing(text))
 const other_spellings = parse_spellings(spellings_file)
 

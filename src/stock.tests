@@ -6,7 +6,7 @@ fn pair(call: Str, echo: Str, hope: Str) -> Pair {
 }
 
 fn all_pairs() -> List<Pair> {
-  dusk + gossip + dawn + things.flat_map(thing => thing.all_pairs())
+  dusk + gossip + dawn + dawn_told + things.flat_map(thing => thing.all_pairs())
 }
 
 test "the tractor answers as the spec says" {

@@ -41,7 +41,7 @@ explain=ɪkˈspleɪn explode=ɪkˈsploʊd expound=ɪkˈspaʊnd eye=aɪ
 face=feɪs fact=fækt fail=feɪl fair=fɛr far=fɑr
 fare=fɛr farm=fɑrm farms=fɑrmz fast=fɑst fault=fɔlt fear=fɪr
 feel=fil feet=fit
-fell=fɛl fill=fɪl fine=faɪn flame=fleɪm flash=flæʃ flatter=ˈflætər flecked=flɛkt flew=flu
+fell=fɛl few=fju fill=fɪl fine=faɪn flame=fleɪm flash=flæʃ flatter=ˈflætər flecked=flɛkt flew=flu
 flicker=ˈflɪkər flies=flaɪz flight=flaɪt flit=flɪt floor=flɔr
 flown=floʊn flu=flu flue=flu fly=flaɪ flying=ˈflaɪɪŋ folk=foʊk
 folks=foʊks food=fud forgot=fərˈgɒt fort=fɔrt found=faʊnd four=fɔr frank=fræŋk frayed=freɪd

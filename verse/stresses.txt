@@ -13,7 +13,7 @@
 / day's days de deaf dent dents did died dig dims
 / dine dines dip djinn does don't dotes draught draughts drawn draws
 / dread dreamed dress drinks drip drips drive dropped due dusk each earn earned ears east eight
-/ feared feasts feat fed feed felt fetch fete few fifth fills find fir first five fixed fleet
+/ feared feasts feat fed feed felt fetch fete fifth fills find fir first five fixed fleet
 / fling fold fond foot for fore france free french fresh friends fringe from full fun gate gave get
 / gets gift girl give glint gnats golf gong good got grants green greens grey guests hair half
 / hands hang hard harp has hats have he he'd he's head health held hens her here's hers him hip his hold
@@ -81,7 +81,7 @@
 /x pester piglet piglet's pious pitchfork pitchfork's planning playing plenty pockets poems poet
 /x poets polished polka pony pony's portrait posing pouring puddle puddle's puppies question quiet
 /x rafter rafter's ragtime rather reading really reason resting richer rightly ripping rises rising river
-/x robbing rocking rooster rooster's rouble rubies running russian saddle saddle's sailor saving
+/x robbing rocking rooster rooster's rouble rubies running russian sadder saddle saddle's sailor saving
 /x saying scarecrow scarecrow's seaside secret selling sermons seven sewing shakespeare shaving sheepdog
 /x sheepdog's sherry shipwreck shoulder showers shrugging sickle sickle's sighing silence silver
 /x simply skylight skylight's sleeping slimming slowest smallest smiling snoring snubbing sober softly
