@@ -1,0 +1,18 @@
+#!/bin/sh
+# Plays the nights that the owner wrote out, and compares each with its transcript in test/nights/.
+set -e
+
+nights=$(dirname "$0")/nights
+
+# Takes the transcript's name, the seed, and the lines to type with commas between them.
+night() {
+  echo "$3" | tr , '\n' | "$PROGRAM" --seed "$2" --quick > played
+  diff -u "$nights/$1.txt" played
+}
+
+night hints 2 'hint,tell,tell w,tell ne,ne,e,w,hint,flew,flue,tell,smoke,hint,ember,smoke,hint,help,dawn'
+night woodpile 2 'ne,e,w,flue,ember,tell her about the woodpile,map,w,tell w,flue,pyre,dawn'
+night third-blank 2 'ne,e,w,n,w,loan,hint,taken,ember,pyre,tell,flue,hint,tell barn owl,dawn'
+night all-three 2 'ne,e,w,flue,ember,n,taken,loan,up,spare,moved,tell w,tell her,tell ladder,map,dawn'
+night turning 7 'n,e,w,ember,flue,pyre,nw,loan,taken,tell woodpile,left,dawn'
+night no-blank 194 'nw,sw,dawn'
