@@ -1,9 +1,10 @@
 // These run the real main on a simulated machine, with a simulated clock.
+import random
 import tasks
 import server/scenarios { run_command, start_command }
-import ./barn { Barn, Direction }
+import ./barn { Barn, Direction, Spot }
 import ./prosody
-import ./stock
+import ./stock { Pair }
 
 fn with_barn(scene: fn()) { scenarios.run(main, autostart: false, scene) }
 
@@ -401,5 +402,102 @@ test "a tally comes before the poem, if any blank was shown" with scenarios {
       page = transcript("-q -s 2", "ne\ne\nw\nw\n{answers}dawn\n")
       expect page.contains("\n\n{tally(words, 3, things)}\n\nDawn: her map\n")
     }
+  })
+}
+
+// A plain model of the rules for answering and telling, which knows only what's on the page.
+type Player { page: Text = "", words: List<Text> = [], told: List<Text> = [] }
+
+type Move = face(Spot) | answer(Spot, Pair) | tell(Spot) | tell_alone | hint
+
+fn Player.has_seen(self, blank: Pair) -> Bool { @page.contains("  {blank.call}\n") }
+
+fn Player.can_tell(self, spot: Spot) -> Bool {
+  spot.thing.blanks.count(blank => @words.has(blank.echo)) >= 2 and not @told.has(spot.thing.name)
+}
+
+fn Player.check_telling(edit self, choice: Spot?, reply: Str) {
+  if choice is some(spot) and @can_tell(spot) {
+    expect reply.starts_with("\nYou tell her about the {spot.thing.name}\n")
+    @told.push(spot.thing.name)
+  } else {
+    expect reply == "You have nothing to tell her.\n"
+  }
+}
+
+fn Player.check(edit self, move: Move, reply: Str, barn: Barn) {
+  waiting = barn.spots
+    .flat_map(spot => spot.thing.blanks)
+    .filter(blank => @has_seen(blank) and not @words.has(blank.echo))
+  match move {
+    :face(spot) => expect reply.contains(" isn't there.\n") == @told.has(spot.thing.name)
+    :answer(spot, blank) if @has_seen(blank) => {
+      @words.push(blank.echo)
+      word = blank.echo.trim_suffix(".")
+      expect reply.trim()
+        == if @told.has(spot.thing.name) {
+          "\"{word}.\" You heard it too."
+        } else if @can_tell(spot) {
+          ready(word, spot.thing.name)
+        } else {
+          one_more(word)
+        }
+    }
+    :answer(_, _) => expect reply.trim() == if waiting.is_empty() { pardon } else { try_hint }
+    :tell(spot) => @check_telling(spot, reply)
+    :tell_alone => {
+      owners = @words.flat_map(word => {
+        barn.spots.filter(spot => spot.thing.blanks.any(blank => blank.echo == word))
+      })
+
+      @check_telling(owners.filter(spot => @can_tell(spot)).last(), reply)
+    }
+    :hint => {
+      expect reply.count("_.\n") == waiting.size
+      expect waiting.all(blank => reply.contains("\n  {blank.call}  {blank.echo[..1]}_"))
+    }
+  }
+
+  @page.add(reply)
+}
+
+// Half of her turns are to what has gone, and most of the other moves are answers.
+fn random_move(edit rng: random.Rng, barn: Barn) -> (Move, Text) {
+  spot = copy barn.spots[rng.below(10)]
+  gone = copy barn.spots.filter(each => each.is_gone)[rng.below(3)]
+  blank = copy gone.thing.blanks[rng.below(gone.thing.blanks.size)]
+  match rng.below(12) {
+    0..=1 => (:face(spot), spot.direction.short)
+    2..=3 => (:face(gone), gone.thing.name)
+    4 => (:tell(spot), "tell {spot.direction.short}")
+    5 => (:tell_alone, "tell")
+    6 => (:hint, "hint")
+    else => (:answer(gone, blank), blank.echo)
+  }
+}
+
+test "answers, hints and tellings in any order get the replies that a plain model gives"
+    with scenarios {
+  with_barn(() => {
+    var told = Set<Text>()
+    for seed in 0..30 {
+      barn = Barn(seed)
+      var rng = random.new(seed), player = Player {}
+      moves = List.filled_by(60, _ => random_move(edit rng, barn))
+      page = transcript("-q -s {seed}", moves.map(move => "{move.1}\n").join(""))
+      check_page(page, barn)
+
+      prompt = "\nIt's "
+      turns = page.replace("\nHer map is finished.", prompt).split_text(prompt)[1..]
+      expect turns.size == moves.size + 1
+      for index, (move, _) in moves { player.check(move, turns[index].cut('\n').1 else "", barn) }
+
+      shown = barn.spots.sum(spot => spot.thing.blanks.count(blank => player.has_seen(blank)))
+      expect page.contains(tally(Set.of(player.words).size, shown, player.told.size))
+      expect page.ends_with("  You.\n") == (player.told.size == 3)
+      told.extend(player.told)
+    }
+
+    expect told.size == 13
   })
 }
