@@ -114,10 +114,12 @@ pub fn parse(line: Str, night: Night) -> Command {
 
   // Nothing else is, and nor is that word any sooner.
   claim if result is :missing_word(blank) {
-    night.script.lines.has(:echo(blank))
+    night.script.echoes().has(blank)
       and blank.is_blank()
       and any spelling in blank.pair.spellings() { gist(line) == gist(spelling) }
   }
+
+  claim if result is :tell(direction) { night.is_ready(direction) }
 
   if not line.chars.all(is_plain) { return :unknown }
 

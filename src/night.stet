@@ -34,6 +34,18 @@ pub type Night {
   // She believes nothing that she hasn't got from an echo tonight.
   claim every mistake in @mistakes { @script.has_led_to(mistake.clause) }
 
+  // Only a blank that has been shown is answered, and it counts once.
+  claim every blank in @answered { blank.is_blank() and @script.echoes().has(blank) }
+  claim every blank: Echo { @answered.count(each => each == blank) <= 1 }
+
+  // She's told about a thing only once, and only after two of its blanks have been answered.
+  claim every direction: Direction { @told.count(each => each == direction) <= 1 }
+  claim every direction in @told { @answers_about(direction) >= 2 }
+
+spec fn Night.answers_about(self, direction: Direction) -> Int {
+  @answered.count(blank => blank.distance == @barn.spots[Int(direction)].distance)
+}
+
 // Whether this is `before` with more verse after it, whose echoes all come from this far away, and
 // are all blanks or all heard.
 spec fn Night.follows(self, before: Night, distance: Int, is_blank: Bool) -> Bool {
@@ -65,6 +77,7 @@ spec fn Night.has_called_to(self, spot: Spot, before: Night) -> Bool {
 // She wakes, and greets the barn.
 pub fn Night.new(seed: Int) -> Night {
   claim result.barn == Barn(seed)
+  claim result.answered == [] and result.told == []
   claim every echo in result.script.echoes() { not echo.is_blank() }
 
   var night = Night {
@@ -86,7 +99,14 @@ pub fn Night.new(seed: Int) -> Night {
 pub fn Night.face(edit self, direction: Direction) {
   // Things stay put.
   claim @barn == old @barn
-  claim @has_called_to((old @barn).spots[Int(direction)], old self)
+  claim @told == old @told and @answered == old @answered
+
+  // She never calls to a thing that she knows has gone.
+  claim if @told.has(direction) {
+    @script.extends(old @script, [])
+  } else {
+    @has_called_to((old @barn).spots[Int(direction)], old self)
+  }
 
   spot = copy @barn.spot(direction)
   @faced.push(direction)
@@ -158,12 +178,20 @@ pub fn Night.has_shown_blank(self) -> Bool { not @script.blanks().is_empty() }
 
 // The player has typed the word of a blank that was shown.
 pub fn Night.answer(edit self, blank: Echo) {
+  proved require blank.is_blank() and @script.echoes().has(blank)
+
+  // It takes no time, and she hears nothing of it.
+  claim identical(self, Night { ..old self, answered: @answered })
+  claim @answered == (old @answered).filter(earlier => earlier != blank) + [blank]
+
   @answered.retain(earlier => earlier != blank)
   @answered.push(blank)
 }
 
 // Whether the player could tell her about the thing in this direction.
 pub fn Night.is_ready(self, direction: Direction) -> Bool {
+  claim result == (@answers_about(direction) >= 2 and not @told.has(direction))
+
   distance = @barn.spot(direction).distance
   @answered.count(blank => blank.distance == distance) >= answers_to_tell
     and not @told.has(direction)
@@ -173,6 +201,11 @@ pub fn Night.is_ready(self, direction: Direction) -> Bool {
 // otherwise what it would have been.
 pub fn Night.tell(edit self, direction: Direction) {
   proved require @is_ready(direction)
+  claim @told == old @told + [direction]
+
+  // It adds verse but no echo, and changes nothing else.
+  claim @script.extends(old @script, [])
+  claim identical(self, Night { ..old self, told: @told, script: @script })
 
   thing = copy @barn.spot(direction).thing
   @told.push(direction)
@@ -292,7 +325,7 @@ fn Night.question_twice(edit self, spot: Spot) {
 
 // She recites her map, with a couplet for each direction, and the barn has the last word.
 pub fn Night.end(edit self) {
-  claim @barn == old @barn
+  claim @barn == old @barn and @told == old @told
   claim @follows(old self, barn_distance, is_blank: false)
 
   // There's one more echo, the barn's own, and nothing comes after it.

@@ -86,6 +86,8 @@ pub fn Script.has_echoed(self, sound: Str) -> Bool {
 
 // Returns the blanks so far, in the order in which they were shown.
 pub fn Script.blanks(self) -> List<Echo> {
+  claim result == @echoes().filter(echo => echo.is_blank())
+
   @lines.filter_map(line => if line is :echo(echo) and echo.is_blank() { echo } else { none })
 }
 
