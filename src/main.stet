@@ -9,9 +9,10 @@ import ./puzzle
 import ./script { Line, Script }
 import ./stage
 
-// Each of these functions is proved to be given only mistakes that she has made.
+// Each of these functions is proved to be given only mistakes that she has made and not dropped.
 claim never uses grammar.Composer.compose except [Night.compose]
 claim never uses grammar.fill except [Night.say_filled, Script.call]
+claim never uses Script.call except [Night.ask, Night.end]
 
 // No line is read into memory unless it's short enough to have been typed.
 claim before io.Reader.read_line(_, max_bytes) { max_bytes <= 4096 }

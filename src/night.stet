@@ -46,6 +46,16 @@ spec fn Night.answers_about(self, direction: Direction) -> Int {
   @answered.count(blank => blank.distance == @barn.spots[Int(direction)].distance)
 }
 
+// Whether she has made this mistake about a thing that she hasn't been told about.
+spec fn Night.believes(self, clause: Text) -> Bool {
+  any mistake in @mistakes { mistake.clause == clause and not @told.has(mistake.about) }
+}
+
+spec fn Night.stands_by(self, slots: Slots) -> Bool {
+  (if slots.get("mistake") is some(mistake) { @believes(mistake) })
+    and (if slots.get("other") is some(other) { @believes(other) })
+}
+
 // Whether this is `before` with more verse after it, whose echoes all come from this far away, and
 // are all blanks or all heard.
 spec fn Night.follows(self, before: Night, distance: Int, is_blank: Bool) -> Bool {
@@ -163,7 +173,7 @@ table memory_rule(distance: Distance) -> Str {
 }
 
 fn Night.revisit(edit self, spot: Spot, mistake: Str) {
-  proved require @script.has_led_to(mistake)
+  proved require @script.has_led_to(mistake) and @believes(mistake)
   claim @has_called_to(spot, old self)
 
   var slots = slots_for(spot)
@@ -245,17 +255,17 @@ fn slots_for(spot: Spot) -> Slots {
   ])
 }
 
-// She only repeats mistakes that she has made. This, `say_filled` and `Script.call` are the only
-// ways to fill a slot, as main.stet claims.
+// She only repeats mistakes that she has made and not dropped. This, `say_filled` and `Script.call`
+// are the only ways to fill a slot, as main.stet claims.
 fn Night.compose(edit self, rule: Str, slots: Slots) {
-  proved require @script.accounts_for(slots)
+  proved require @script.accounts_for(slots) and @stands_by(slots)
   claim @script.extends(old @script, [])
 
   @script.say(@composer.compose(rule, slots))
 }
 
 fn Night.say_filled(edit self, templates: [Text], slots: Slots) {
-  proved require @script.accounts_for(slots)
+  proved require @script.accounts_for(slots) and @stands_by(slots)
 
   @script.say(templates.map(line => grammar.fill(line, slots)))
 }
@@ -279,7 +289,7 @@ fn Night.ask(
   previous: Pair?,
   slots: Slots = Map(),
 ) -> Pair? {
-  proved require @script.accounts_for(slots)
+  proved require @script.accounts_for(slots) and @stands_by(slots)
   claim @barn == old @barn and @mistakes == old @mistakes
   claim if result is some(pair) {
     pairs.has(pair) and @script.extends(old @script, [Echo { pair, distance }])
@@ -309,6 +319,7 @@ fn awkwardness(pair: Pair, previous: Pair?) -> Int {
 
 // Asks a thing about itself, and believes what she makes of the answer.
 fn Night.question(edit self, spot: Spot, previous: Pair? = none) -> Pair? {
+  claim (old @mistakes).is_prefix_of(@mistakes)
   claim @has_called_to(spot, old self)
 
   pair = try @ask(spot.pairs(), spot.distance, previous)
