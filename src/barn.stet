@@ -81,3 +81,27 @@ pub fn Barn.spot(self, direction: Direction) -> read Spot { @spots[Int(direction
 pub fn Barn.spot_at(self, distance: Distance) -> read Spot {
   @spots.first_where(spot => spot.distance == distance) else panic("each distance has a thing")
 }
+
+pub spec fn Barn.is_gone_at(self, distance: Int) -> Bool {
+  every spot in @spots {
+    if spot.distance == distance { spot.is_gone }
+  }
+}
+
+// Whether a blank from this spot could only be taken to mean that the right thing has gone.
+pub spec fn Barn.agrees_with(self, spot: Spot) -> Bool {
+  not spot.is_gone or @is_gone_at(spot.distance)
+}
+
+pub proof fn Barn.agrees_with_its_own(self, at: Int) {
+  require 0 <= at < @spots.size
+  claim @agrees_with(@spots[at])
+
+  // No spot before it or after it is equally far.
+  spec far: Int = Int(@spots[at].distance)
+  prove @spots == @spots[..at] + [@spots[at]] + @spots[at + 1..]
+  prove @spots.count(spot => spot.distance == far) <= 1
+  prove @spots[..at].count(spot => spot.distance == far) == 0
+  prove @spots[at + 1..].count(spot => spot.distance == far) == 0
+  prove every other in 0..@spots.size { other == at or @spots[other].distance != far }
+}

@@ -74,6 +74,14 @@ fn told_about(line: Str) -> Text? {
 }
 
 fn telling(subject: Str, night: Night) -> Command {
+  claim result is not :missing_word(_)
+  claim if result is :tell(direction) { night.is_ready(direction) }
+
+  // A thing that's named is told just if it's ready, and any other gets one and the same refusal.
+  claim if not subject.is_empty() and named(subject, night) is some(direction) {
+    result == if night.is_ready(direction) { Command.tell(direction) } else { :nothing_to_tell }
+  }
+
   candidates: List<Direction> = if subject.is_empty() {
     night.answered.map(blank => night.barn.spot_at(blank.distance).direction)
   } else {

@@ -42,6 +42,12 @@ pub type Night {
   claim every direction: Direction { @told.count(each => each == direction) <= 1 }
   claim every direction in @told { @answers_about(direction) >= 2 }
 
+  // Blanks come only from what has gone, so she's never told that of a thing that's there.
+  claim every echo in @script.echoes() {
+    if echo.is_blank() { @barn.is_gone_at(echo.distance) }
+  }
+  claim every direction in @told { @barn.spots[Int(direction)].is_gone }
+
 spec fn Night.answers_about(self, direction: Direction) -> Int {
   @answered.count(blank => blank.distance == @barn.spots[Int(direction)].distance)
 }
@@ -119,6 +125,7 @@ pub fn Night.face(edit self, direction: Direction) {
   }
 
   spot = copy @barn.spot(direction)
+  proof @barn.agrees_with_its_own(Int(direction))
   @faced.push(direction)
   @script.begin(heading(spot))
   if @told.has(direction) {
@@ -137,6 +144,7 @@ pub fn Night.face(edit self, direction: Direction) {
 // she doesn't gossip where a thing has gone, since that verse needs her memory of it and its
 // silence.
 fn Night.visit(edit self, spot: Spot) {
+  proved require @barn.agrees_with(spot)
   claim @has_called_to(spot, old self)
 
   var slots = slots_for(spot)
@@ -173,6 +181,7 @@ table memory_rule(distance: Distance) -> Str {
 }
 
 fn Night.revisit(edit self, spot: Spot, mistake: Str) {
+  proved require @barn.agrees_with(spot)
   proved require @script.has_led_to(mistake) and @believes(mistake)
   claim @has_called_to(spot, old self)
 
@@ -289,6 +298,7 @@ fn Night.ask(
   previous: Pair?,
   slots: Slots = Map(),
 ) -> Pair? {
+  proved require @barn.is_gone_at(distance) or every pair in pairs { pair.mood != :missing }
   proved require @script.accounts_for(slots) and @stands_by(slots)
   claim @barn == old @barn and @mistakes == old @mistakes
   claim if result is some(pair) {
@@ -319,6 +329,7 @@ fn awkwardness(pair: Pair, previous: Pair?) -> Int {
 
 // Asks a thing about itself, and believes what she makes of the answer.
 fn Night.question(edit self, spot: Spot, previous: Pair? = none) -> Pair? {
+  proved require @barn.agrees_with(spot)
   claim (old @mistakes).is_prefix_of(@mistakes)
   claim @has_called_to(spot, old self)
 
@@ -328,6 +339,7 @@ fn Night.question(edit self, spot: Spot, previous: Pair? = none) -> Pair? {
 }
 
 fn Night.question_twice(edit self, spot: Spot) {
+  proved require @barn.agrees_with(spot)
   claim @has_called_to(spot, old self)
 
   first = @question(spot)
