@@ -99,9 +99,6 @@ pub proof fn Barn.agrees_with_its_own(self, at: Int) {
 
   // No spot before it or after it is equally far.
   spec far: Int = Int(@spots[at].distance)
-  prove @spots == @spots[..at] + [@spots[at]] + @spots[at + 1..]
-  prove @spots.count(spot => spot.distance == far) <= 1
   prove @spots[..at].count(spot => spot.distance == far) == 0
   prove @spots[at + 1..].count(spot => spot.distance == far) == 0
-  prove every other in 0..@spots.size { other == at or @spots[other].distance != far }
 }

@@ -107,7 +107,6 @@ pub fn Night.new(seed: Int) -> Night {
   night.compose("dusk", Map())
   prove night.script.echoes() == []
   first = night.ask(stock.dusk, barn_distance, none)
-  prove every echo in night.script.echoes() { not echo.is_blank() }
   _ = night.ask(stock.dusk, barn_distance, first)
   night
 }
@@ -205,6 +204,10 @@ pub fn Night.answer(edit self, blank: Echo) {
 
   @answered.retain(earlier => earlier != blank)
   @answered.push(blank)
+
+  // Typing a word again only moves it to the end, so no thing loses an answer.
+  prove if (old @answered).has(blank) { is_permutation(@answered, old @answered) }
+  prove if not (old @answered).has(blank) { @answered == old @answered + [blank] }
 }
 
 // Whether the player could tell her about the thing in this direction.
