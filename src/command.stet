@@ -94,6 +94,14 @@ fn telling(subject: Str, night: Night) -> Command {
 
 // Returns the blank that has stood for this word tonight, in any of its spellings.
 fn blank_for(word: Str, night: Night) -> Echo? {
+  claim every shown in night.script.lines {
+    if shown is :echo(echo) and echo.is_blank() {
+      every spelling in echo.pair.spellings() {
+        if gist(spelling) == word { result is not none }
+      }
+    }
+  }
+
   night.script.blanks().first_where(blank => blank.pair.spellings().any(each => gist(each) == word))
 }
 

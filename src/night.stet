@@ -192,7 +192,9 @@ fn Night.revisit(edit self, spot: Spot, mistake: Str) {
   @question_twice(spot)
 }
 
-pub fn Night.has_shown_blank(self) -> Bool { not @script.blanks().is_empty() }
+pub fn Night.has_shown_blank(self) -> Bool {
+  @script.lines.any(line => line is :echo(echo) and echo.is_blank())
+}
 
 // The player has typed the word of a blank that was shown.
 pub fn Night.answer(edit self, blank: Echo) {

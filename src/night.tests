@@ -218,7 +218,7 @@ test "she never speaks of a thing that has gone as if it had answered, nor the o
 // Answers every blank of the thing in this direction that has been shown.
 fn answer_all(edit night: Night, direction: Direction) {
   distance = night.barn.spot(direction).distance
-  for blank in night.script.blanks() {
+  for blank in night.script.blanks().map(shown => copy shown) {
     if blank.distance == distance { night.answer(blank) }
   }
 }

@@ -19,7 +19,7 @@ pub fn pardon(night: Night) -> Text {
   }
 }
 
-fn unanswered(night: Night) -> List<Echo> {
+fn unanswered(night: Night) -> List<read Echo> {
   claim every blank in result { blank.is_blank() and night.script.echoes().has(blank) }
 
   night.script.blanks().filter(blank => not night.answered.has(blank))

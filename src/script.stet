@@ -85,10 +85,18 @@ pub fn Script.has_echoed(self, sound: Str) -> Bool {
 }
 
 // Returns the blanks so far, in the order in which they were shown.
-pub fn Script.blanks(self) -> List<Echo> {
+pub fn Script.blanks(self) -> List<read Echo> {
   claim result == @echoes().filter(echo => echo.is_blank())
+  claim every line in @lines {
+    if line is :echo(echo) and echo.is_blank() { result.has(echo) }
+  }
 
-  @lines.filter_map(line => if line is :echo(echo) and echo.is_blank() { echo } else { none })
+  var blanks = List<read Echo>()
+  for line in @lines {
+    if line is :echo(echo) and echo.is_blank() { blanks.push(echo) }
+  }
+
+  blanks
 }
 
 pub fn Script.is_ready_for_blanks(self) -> Bool {
