@@ -21,6 +21,18 @@ for seed in $(seq 1 40); do
   check test "$(grep ' off$' night | sort -u)" = "$(grep ' off$' long | sort -u)"
 done
 
+# Every word is tried after each round of the barn, and then she's told all that she can be.
+words=$(sed -n 's/^missing *//p' "$(dirname "$0")"/../verse/things/*.txt)
+for seed in $(seq 1 40); do
+  for round in 1 2 3 4; do
+    printf '%s\n' n ne e se s sw w nw up down hint "$words" tell tell tell map
+  done | "$PROGRAM" --quick --seed "$seed" > told
+  check test "$(grep -c '^You tell her about' told)" -eq 3
+  check test "$(grep -c ' off$' told)" -eq 37
+  check test "$(echoes told | tail -1)" = You.
+  check test -z "$(echoes told | sort | uniq -d)"
+done
+
 seed=1
 head -c 20000000 /dev/zero | tr '\0' x | "$PROGRAM" --quick --seed 1 > babble
 check grep -q 'She begs your pardon' babble
