@@ -97,8 +97,11 @@ pub proof fn Barn.agrees_with_its_own(self, at: Int) {
   require 0 <= at < @spots.size
   claim @agrees_with(@spots[at])
 
-  // No spot before it or after it is equally far.
   spec far: Int = Int(@spots[at].distance)
+
+  // No spot before it is equally far.
   prove @spots[..at].count(spot => spot.distance == far) == 0
+
+  // Nor is any after it.
   prove @spots[at + 1..].count(spot => spot.distance == far) == 0
 }
