@@ -38,8 +38,8 @@
 - Once she has made a mistake, every verse repeats one. The exceptions are her first verse to a gone
   thing, any in which she's too shy to call it, and those about a thing that she knows has gone.
 - A blank has an underscore for each letter of the verse's own spelling. Once it has been shown,
-  that spelling and any in verse/spellings.txt answer it. Before then they aren't
-  understood, and nor is a longer word that only ends in the sound, such as "remember" for "Ember."
+  that spelling and any in verse/spellings.txt answer it. Before then they aren't understood, and
+  nor is a longer word that only ends in the sound, such as "remember" for "Ember."
 - The night's first verse with a blank is followed by an invitation to type the word, unless it was
   the 40th turn. From then on, `help` ends with it too.
 - A blank counts once, however often it's answered. A thing is ready when two of its blanks have
