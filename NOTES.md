@@ -1,5 +1,11 @@
 # Notes
 
+## Open question
+- Should `hint woodpile` say "(Face the woodpile for a new blank.)" before the woodpile has shown any
+  blank? The ticket asks for that line whenever a thing has a blank that I haven't seen. But only a
+  thing that has gone has blanks, so ten hints at dusk would give away all three, against rule 10.
+  (She'd also be too shy to call there yet.) The rule is kept, and the line waits for the first blank.
+
 ## Rules that must always hold
 1. Every echo is the real closing sound of its line, and makes sense as a reply.
 2. Every line of verse scans aloud, and rhymes, in every direction.
@@ -13,6 +19,8 @@
 9. She learns that a thing has gone only when I've answered two of its blanks and told her. After
    that she never calls to it, or repeats a mistake about it.
 10. `hint` and `tell` reveal nothing about a thing that hasn't shown a blank.
+11. A hint takes no time, doesn't turn her, and changes no later verse.
+12. Asking for a hint by a thing's name and by its direction gives the same reply.
 
 ## Other rules
 - A pair has to work both in southern English and in General American, so the lexicon keeps every
@@ -32,8 +40,9 @@
   the latest. Facing a thing is a turn, and so is telling her about one. Nothing else takes time,
   not even a `tell` that's refused.
 - She overlooks case, spaces and punctuation in a command or an answer, and nothing else. But "tell",
-  "her" and "about" have to be whole words. A straight apostrophe counts as a letter. A line with a
-  digit, an accent or an arrow key in it isn't understood, and nor is one of 4,096 bytes or more.
+  "her" and "about" have to be whole words, and so does "hint" before a thing. A straight apostrophe
+  counts as a letter. A line with a digit, an accent or an arrow key in it isn't understood, and nor
+  is one of 4,096 bytes or more.
 - A verse has two echoes while its thing has two left. When a thing has none, she just nods to it.
 - Once she has made a mistake, every verse repeats one. The exceptions are her first verse to a gone
   thing, any in which she's too shy to call it, and those about a thing that she knows has gone.
@@ -48,6 +57,11 @@
 - While a shown blank is unanswered, the reply to a line that isn't understood mentions `hint`.
 - `hint` lists the unanswered blanks by thing. A thing keeps the place of the first blank that it
   showed, even once that one is answered. A hint isn't an echo, and has no pause.
+- `hint` or `hint about`, with a direction or a name from the map, gives just that thing's part of
+  the list, or "No blank is waiting at the woodpile." With anything else, such as `hint left`,
+  `hint about` or "hint her about w", it isn't understood. As with `tell`, nor is "hint to go west".
+- "(Face the woodpile for a new blank.)" follows either reply if the thing has shown a blank, has
+  another that I haven't seen, and she hasn't been told about it.
 - `tell` takes a direction or a name from the map. Alone, it means the ready thing whose word I
   typed last, and a word that I type again counts for that. With anything else, such as `tell left`
   or "tell her to go west", it isn't understood.
@@ -56,6 +70,8 @@
   mistake. Her other mistakes stay, and the thing still counts as asked.
 - Facing a told thing gets its heading and one fixed couplet. It shows no more blanks, but one
   that's already shown can still be answered, so her lines about it never give such a word away.
+  Her news of one thing may use another's missing word.
+- A reply may be 80 columns wide.
 - No spelling of a missing word is also a command or a thing's name.
 - `left` and `right` turn one compass point, from the last one that she faced. "Go back" turns her
   round, as `behind` does, and doesn't return to the last thing.
