@@ -12,6 +12,7 @@ pub type Command =
   | map
   | help
   | hint
+  | hint_about(Direction)
   | dawn
   | missing_word(Echo)
   | unknown
@@ -58,12 +59,24 @@ fn named(word: Str, night: Night) -> Direction? {
   }
 }
 
-// Returns the gist of what follows "tell her about", which is empty for "tell" or "tell her" alone.
-// Telling can't be undone, so "tell here" isn't "tell her e", and "tell her to go west" isn't news.
-fn told_about(line: Str) -> Text? {
+// Returns the words that count in a `tell` or a `hint`. They're kept apart, so "tell here" isn't
+// "tell her e". A line with "to" has none, since "tell her to go west" isn't about what's there.
+fn request_words(line: Str) -> List<Text> {
   words = lexicon.spellings(line)
-  if words.has("to") { return none }
-  said = words.filter(each => not filler.has(each))
+  if words.has("to") { [] } else { words.filter(each => not filler.has(each)) }
+}
+
+// Returns the direction that's named after "hint" or "hint about".
+fn hinted_about(said: [Text], night: Night) -> Direction? {
+  match said {
+    ["hint", "about", _, ..] => named(said[2..].join(""), night)
+    ["hint", _, ..] => named(said[1..].join(""), night)
+    else => none
+  }
+}
+
+// Returns the gist of what follows "tell her about", which is empty for "tell" or "tell her" alone.
+fn told_about(said: [Text]) -> Text? {
   match said {
     ["tell", "about"] | ["tell", "her", "about"] => none
     ["tell", "her", "about", ..] => said[3..].join("")
@@ -147,7 +160,10 @@ pub fn parse(line: Str, night: Night) -> Command {
 
   if line.trim() == "?" { return :help }
   if named(word, night) is some(direction) { return :face(direction) }
-  if told_about(line) is some(subject) { return telling(subject, night) }
+
+  said = request_words(line)
+  if told_about(said) is some(subject) { return telling(subject, night) }
+  if hinted_about(said, night) is some(direction) { return :hint_about(direction) }
 
   match word {
     "left" => :face(turned(night, -1))

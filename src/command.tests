@@ -197,3 +197,40 @@ test "until a word is answered, tell is refused alike for what's there and what 
     }
   }
 }
+
+test "a hint is about the same thing by its name as by its direction" (seed: Int) {
+  night = Night(seed)
+  for spot in night.barn.spots {
+    for subject in [spot.direction.title, spot.direction.short, spot.thing.name] {
+      for typed in ["hint {subject}", "hint about the {subject}", "Please, HINT: {subject}!"] {
+        expect (typed, parse(typed, night)) == (typed, :hint_about(spot.direction))
+      }
+    }
+  }
+}
+
+test "a hint about anything else isn't understood" {
+  typed = each(
+    "hint left",
+    "hint again",
+    "hint about",
+    "hint about the",
+    "hint about about w",
+    "hint tractor",
+    "hint woodpil",
+    "hint flue",
+    "hint west woodpile",
+    "hint her about w",
+    "hint to go west",
+    "hint w 2",
+    "hintw",
+    "hi nt w",
+    "hintabout w",
+    "hint aboutw",
+    "hint a bout w",
+    "w hint",
+  )
+  expect parse(typed, after_answering([])) == :unknown
+}
+
+expect parse(each("hint", "Hint, please!", "go to hint", "h i n t"), Night(1)) == :hint

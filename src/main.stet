@@ -89,6 +89,7 @@ fn play(seed: Int, is_quick: Bool) {
       :map => Console.print("\n{chart.draw(night)}")
       :help => Console.print("\n{puzzle.help(night)}")
       :hint => Console.print(puzzle.hint(night))
+      :hint_about(direction) => Console.print(puzzle.hint_about(night, direction))
       :unknown => Console.print(puzzle.pardon(night))
       :missing_word(blank) => {
         night.answer(blank)

@@ -1,4 +1,5 @@
 // What the player is told about the blanks. None of it is verse, and she hears none of it.
+import ./barn { Direction, Spot }
 import ./command
 import ./night { Night }
 import ./script { Echo }
@@ -30,15 +31,20 @@ pub fn hint(night: Night) -> Text {
   waiting = unanswered(night)
   if waiting.is_empty() { return "No blank is waiting for a word." }
 
-  var lines = List<Text>()
-  for distance in Set.of(night.script.blanks().map(blank => blank.distance)) {
-    clues = waiting.filter(blank => blank.distance == distance).map(clue)
-    if clues.is_empty() { continue }
-    lines.push("\nThe {night.barn.spot_at(distance).thing.name}:")
-    lines.extend(clues)
-  }
+  distances = Set.of(night.script.blanks().map(blank => blank.distance))
+  distances.filter_map(distance => clues_for(night.barn.spot_at(distance), waiting)).join("\n")
+}
 
-  lines.join("\n")
+pub fn hint_about(night: Night, direction: Direction) -> Text {
+  spot = night.barn.spot(direction)
+  clues_for(spot, unanswered(night)) else "No blank is waiting at the {spot.thing.name}."
+}
+
+// Returns one thing's part of the list, if any of these blanks is its own.
+fn clues_for(spot: Spot, waiting: [read Echo]) -> Text? {
+  clues = waiting.filter(blank => blank.distance == spot.distance).map(clue)
+  if clues.is_empty() { return none }
+  "\nThe {spot.thing.name}:\n{clues.join("\n")}"
 }
 
 fn clue(blank: Echo) -> Text {

@@ -1,5 +1,3 @@
-import ./barn { Direction }
-
 fn played(seed: Int, turns: [Direction]) -> Night {
   var night = Night(seed)
   for direction in turns { night.face(direction) }
@@ -44,4 +42,16 @@ test "a hint names a thing, or repeats a call, just if it has left a blank" (
     expect text.contains(spot.thing.name) == not shown.is_empty()
     expect spot.thing.all_pairs().filter(pair => text.contains(pair.call)) == shown
   }
+}
+
+test "a hint about one thing is its part of the list, or says that it has none" {
+  var night = played(2, [:northeast, :east, :west, :north])
+  expect hint_about(night, :northeast) == "No blank is waiting at the milk churn."
+
+  type_word(edit night, "loan")
+  expect hint_about(night, :north)
+    == "\nThe ladder:\n  Dear ladder, you are there? I'm not mistaken?  T____."
+
+  type_word(edit night, "taken")
+  expect hint_about(night, :north) == "No blank is waiting at the ladder."
 }
