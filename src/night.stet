@@ -186,14 +186,26 @@ fn Night.revisit(edit self, spot: Spot, mistake: Str) {
 
   var slots = slots_for(spot)
   slots["mistake"] = mistake
-  is_spent = spot.pairs().all(pair => @script.has_echoed(pair.sound))
-  rule = if is_spent { "spent" } else { "again" }
+  rule = if @is_spent(spot) { "spent" } else { "again" }
   @compose(if spot.is_gone { "{rule}-gone" } else { rule }, slots)
   @question_twice(spot)
 }
 
 pub fn Night.has_shown_blank(self) -> Bool {
   @script.lines.any(line => line is :echo(echo) and echo.is_blank())
+}
+
+// Whether the thing in this direction has shown a blank, and facing it would show another. To say
+// that it has one any sooner would give away that it has gone.
+pub fn Night.has_another_blank(self, direction: Direction) -> Bool {
+  spot = @barn.spot(direction)
+  @script.blanks().any(blank => blank.distance == spot.distance)
+    and not @told.has(direction)
+    and not @is_spent(spot)
+}
+
+fn Night.is_spent(self, spot: Spot) -> Bool {
+  spot.pairs().all(pair => @script.has_echoed(pair.sound))
 }
 
 // The player has typed the word of a blank that was shown.

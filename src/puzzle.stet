@@ -37,7 +37,9 @@ pub fn hint(night: Night) -> Text {
 
 pub fn hint_about(night: Night, direction: Direction) -> Text {
   spot = night.barn.spot(direction)
-  clues_for(spot, unanswered(night)) else "No blank is waiting at the {spot.thing.name}."
+  reply = clues_for(spot, unanswered(night)) else "No blank is waiting at the {spot.thing.name}."
+  if not night.has_another_blank(direction) { return reply }
+  "{reply}\n(Face the {spot.thing.name} for a new blank.)"
 }
 
 // Returns one thing's part of the list, if any of these blanks is its own.

@@ -55,3 +55,50 @@ test "a hint about one thing is its part of the list, or says that it has none" 
   type_word(edit night, "taken")
   expect hint_about(night, :north) == "No blank is waiting at the ladder."
 }
+
+test "a hint points to a third blank, until it's shown or she's told" {
+  nothing = "No blank is waiting at the woodpile."
+  pointer = "(Face the woodpile for a new blank.)"
+  var night = played(2, [:northeast, :east, :west])
+  expect hint_about(night, :west).ends_with("They say you flew.  F___.\n{pointer}")
+
+  for word in ["ember", "flue"] { type_word(edit night, word) }
+  expect hint_about(night, :west) == "{nothing}\n{pointer}"
+
+  var told = copy night
+  told.tell(:west)
+  expect hint_about(told, :west) == nothing
+
+  night.face(:west)
+  pyre = "\nThe woodpile:\n  To what, this bitter year, did you aspire?  P___."
+  expect hint_about(night, :west) == pyre
+  night.tell(:west)
+  expect hint_about(night, :west) == pyre
+}
+
+test "a hint doesn't give the woodpile away at dusk, when she's shy of it, or after other blanks" {
+  before_its_blank: List<List<Direction>> = [
+    [],
+    [:west],
+    [:west, :northeast, :east],
+    [:northeast, :east, :north],
+  ]
+  for turns in before_its_blank {
+    expect hint_about(played(2, turns), :west) == "No blank is waiting at the woodpile."
+  }
+}
+
+test "a hint promises a new blank just if the thing has shown one, and facing it shows another" (
+  seed: Int,
+  turns: List<Direction>,
+) {
+  night = played(seed, turns)
+  for spot in night.barn.spots {
+    var later = copy night
+    later.face(spot.direction)
+    has_shown_one = spot.thing.blanks.any(pair => night.script.lines.has(:verse(pair.call)))
+    shows_another = later.script.blanks().size > night.script.blanks().size
+    expect hint_about(night, spot.direction).ends_with(" for a new blank.)")
+      == (has_shown_one and shows_another)
+  }
+}
