@@ -408,7 +408,7 @@ test "a tally comes before the poem, if any blank was shown" with scenarios {
 // A plain model of the rules for answering and telling, which knows only what's on the page.
 type Player { page: Text = "", words: List<Text> = [], told: List<Text> = [] }
 
-type Move = face(Spot) | answer(Spot, Pair) | tell(Spot) | tell_alone | hint
+type Move = face(Spot) | answer(Spot, Pair) | tell(Spot) | tell_alone | hint | hint_about(Spot)
 
 fn Player.has_seen(self, blank: Pair) -> Bool { @page.contains("  {blank.call}\n") }
 
@@ -423,6 +423,25 @@ fn Player.check_telling(edit self, choice: Spot?, reply: Str) {
   } else {
     expect reply == "You have nothing to tell her.\n"
   }
+}
+
+fn Player.hint_about(self, spot: Spot) -> Text {
+  name = spot.thing.name
+  seen = spot.thing.blanks.filter(blank => @has_seen(blank))
+  var clues = ""
+  for blank in seen.sorted_by(each => @page.cut_text(each.call).0.size) {
+    if @words.has(blank.echo) { continue }
+    clues.add("  {blank.call}  {blank.echo[..1]}{"_".repeat(blank.echo.size - 2)}.\n")
+  }
+
+  reply = if clues == "" {
+    "No blank is waiting at the {name}.\n"
+  } else {
+    "\nThe {name}:\n{clues}"
+  }
+
+  has_more = 0 < seen.size < spot.thing.blanks.size and not @told.has(name)
+  if has_more { "{reply}(Face the {name} for a new blank.)\n" } else { reply }
 }
 
 fn Player.check(edit self, move: Move, reply: Str, barn: Barn) {
@@ -456,6 +475,7 @@ fn Player.check(edit self, move: Move, reply: Str, barn: Barn) {
       expect reply.count("_.\n") == waiting.size
       expect waiting.all(blank => reply.contains("\n  {blank.call}  {blank.echo[..1]}_"))
     }
+    :hint_about(spot) => expect reply == @hint_about(spot)
   }
 
   @page.add(reply)
@@ -476,6 +496,15 @@ fn random_move(edit rng: random.Rng, barn: Barn) -> (Move, Text) {
   }
 }
 
+// Asks about each thing once by its name and once by its direction.
+fn scatter_hints(edit moves: List<(Move, Text)>, edit rng: random.Rng, barn: Barn) {
+  for spot in barn.spots {
+    for typed in ["hint {spot.thing.name}", "hint {spot.direction.short}"] {
+      moves.insert(rng.below(moves.size), (:hint_about(spot), typed))
+    }
+  }
+}
+
 test "answers, hints and tellings in any order get the replies that a plain model gives"
     with scenarios {
   with_barn(() => {
@@ -483,7 +512,8 @@ test "answers, hints and tellings in any order get the replies that a plain mode
     for seed in 0..30 {
       barn = Barn(seed)
       var rng = random.new(seed), player = Player {}
-      moves = List.filled_by(60, _ => random_move(edit rng, barn))
+      var moves = List.filled_by(60, _ => random_move(edit rng, barn))
+      scatter_hints(edit moves, edit rng, barn)
       page = transcript("-q -s {seed}", moves.map(move => "{move.1}\n").join(""))
       check_page(page, barn)
 
@@ -499,5 +529,35 @@ test "answers, hints and tellings in any order get the replies that a plain mode
     }
 
     expect told.size == 13
+  })
+}
+
+test "a night with a hint before each turn is otherwise the same night" with scenarios {
+  turns: List<Text> = [
+    "", "", "", "left", "", "again", "", "behind", "", "right", "", "again", "dawn",
+  ]
+  with_barn(() => {
+    for seed in 0..3 {
+      plain =
+        transcript("-q -s {seed}", turns.join("\n")).split_text("\nIt's ").map(part => Text(part))
+      for direction in Direction.all {
+        input = turns.map(turn => "hint {direction.short}\n{turn}").join("\n")
+        page = transcript("-q -s {seed}", input)
+
+        // Every second part is a hint's prompt and its reply.
+        expect page.split_text("\nIt's ").chunks(2).map(parts => Text(parts[0])) == plain
+      }
+    }
+  })
+}
+
+test "a hint has no pause" with scenarios {
+  with_barn(() => {
+    process = start_command("--seed 2")
+    process.type_text("ne\ne\nw\n")
+    _ = tasks.sleep(1m)
+    process.type_text("hint w\n")
+    _ = tasks.sleep(50ms)
+    expect process.stdout().contains("(Face the woodpile for a new blank.)\n\nIt's 8:45.")
   })
 }
