@@ -5,8 +5,9 @@ set -e
 nights=$(dirname "$0")/nights
 
 # Takes the transcript's name, the seed, and the lines to type with commas between them.
+# A comma with a space after it is part of its line.
 night() {
-  echo "$3" | tr , '\n' | "$PROGRAM" --seed "$2" --quick > played
+  echo "$3" | sed 's/, /; /g' | tr ',;' '\n,' | "$PROGRAM" --seed "$2" --quick > played
   diff -u "$nights/$1.txt" played
 }
 
@@ -16,3 +17,9 @@ night third-blank 2 'ne,e,w,n,w,loan,hint,taken,ember,pyre,tell,flue,hint,tell b
 night all-three 2 'ne,e,w,flue,ember,n,taken,loan,up,spare,moved,tell w,tell her,tell ladder,map,dawn'
 night turning 7 'n,e,w,ember,flue,pyre,nw,loan,taken,tell woodpile,left,dawn'
 night no-blank 194 'nw,sw,dawn'
+night hint-one 2 'ne,e,w,n,hint woodpile,hint n,hint,dawn'
+night hint-new-blank 2 'ne,e,w,flew,hint about the woodpile,ember,hint w,w,Please, HINT: wood-pile!,pyre,hint west,dawn'
+night hint-told 2 'ne,e,w,flue,ember,tell,hint woodpile,help,dawn'
+night hint-told-waiting 2 'ne,e,w,w,flue,ember,tell,hint w,dawn'
+night hint-refused 2 'ne,e,hint bucket,hint left,hint tractor,w,hintw,hint about,hint north-east,again,dawn'
+night hint-owl 5 'ne,se,up,n,hint barn owl,spare,hint above,hint piglet,left,dawn'
