@@ -198,6 +198,12 @@ pub fn Night.has_shown_blank(self) -> Bool {
 // Whether the thing in this direction has shown a blank, and facing it would show another. To say
 // that it has one any sooner would give away that it has gone.
 pub fn Night.has_another_blank(self, direction: Direction) -> Bool {
+  // The player isn't sent to waste a turn, since `face` claims that these bring a new blank.
+  spec there = @barn.spots[Int(direction)]
+  claim if result {
+    there.is_gone and not @told.has(direction) and @can_hear(there)
+  }
+
   spot = @barn.spot(direction)
   @script.blanks().any(blank => blank.distance == spot.distance)
     and not @told.has(direction)

@@ -36,6 +36,13 @@ pub fn hint(night: Night) -> Text {
 }
 
 pub fn hint_about(night: Night, direction: Direction) -> Text {
+  // Until a thing has shown a blank, the reply is the same whether it's there or gone.
+  spec asked = night.barn.spots[Int(direction)]
+  claim if not night.script.echoes()
+      .any(echo => echo.is_blank() and echo.distance == asked.distance) {
+    result == "No blank is waiting at the {asked.thing.name}."
+  }
+
   spot = night.barn.spot(direction)
   reply = clues_for(spot, unanswered(night)) else "No blank is waiting at the {spot.thing.name}."
   if not night.has_another_blank(direction) { return reply }
