@@ -29,3 +29,46 @@ are typed lines, parted by commas.
 5. **The open question in NOTES.md still stands.** With `--seed 2`, `hint w` at dusk doesn't say
    "(Face the woodpile for a new blank.)", as the ticket's words would have it. Saying so would
    reveal that the woodpile has gone, so I'd keep it as it is.
+
+## 2027-01-06, at 0a9e335: one small bug
+
+This review looked where the one above didn't. Its five points still stand. The inputs are again
+typed lines, parted by commas.
+
+**Bug: a line that sends her somewhere can tell her that the thing there has gone**
+- Input: with `--seed 2`, `ne, e, w, ember, flue, tell her "go west"`.
+- Right answer: "She begs your pardon.", with no time taken, as `tell her to go west` gets. NOTES.md
+  says that `tell` takes a direction or a name, and isn't understood with anything else. It gives
+  that very order, with "to", as its example.
+- What it did: "You tell her about the woodpile". That takes a turn, can't be undone, and loses the
+  woodpile's third blank. `tell her go` and an unfinished `tell the` do the same, and
+  `ne, e, up, spare, moved, tell her: look up` tells her about the barn owl.
+- `hint` does it too, harmlessly. After `ne, e, w`, each of `hint go west`, `hint go` and `hint to`
+  gives a hint, though the ticket and NOTES.md say that anything else isn't understood.
+
+**For the owner to decide**
+1. **Dawn can come with no warning once her map is finished.** From then on the prompt doesn't give
+   the time, and says "Press Enter for dawn". With `--seed 2`, press Enter ten times, type
+   `ember, flue`, and then `e` 30 times. The night ends with the woodpile ready and untold.
+2. **A picture of one thing can tell her about another.** With `--seed 2`,
+   `ne, e, n, w, loan, taken, ember, flue, tell 🪜` tells her about the woodpile, and not the ladder.
+   So does `ne, e, up, w, spare, moved, ember, flue, tell ↑`, in place of the owl. A test has symbols
+   overlooked on purpose, though NOTES.md names only case, spaces and punctuation. Decide it with
+   `tell ?` above.
+3. **The cradle's lullaby has a second answer that fits.** With `--seed 11`, `down, down, cradle`
+   shows "won't you sing a lullaby?" and three underscores. `aye` is that line's closing sound, has
+   three letters and answers the question, but it's called "no missing word". The word is "Bye."
+
+**Tried, with nothing found**
+- A night on each of the 100,000 seeds that a new barn can have. None failed, or repeated a heard
+  echo or a line of its dawn poem. All 252 pairs and every line of the grammar came up. No line of
+  verse had an unfilled slot, a doubled word or a missing capital, and none printed was over 78 wide.
+- The pauses through a pipe, which match NOTES.md, with the same text as `--quick`.
+- Input a byte at a time on a non-blocking pipe, while the program is stopped, continued and sent
+  resize signals, and a slow reader of its output. Nothing was lost. A full output device gets a
+  message and a failing exit code.
+- Ctrl-C and other signals during a pause and at the prompt. On a terminal, a hang-up, a paste of
+  6,000 bytes, and two idle minutes.
+- Five slips in adding verse, in a scratch clone. The build refuses a false echo and a false
+  spelling. The tests refuse a blank that's a command, a pair with no mistake, and missing `told`
+  lines.
