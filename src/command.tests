@@ -185,6 +185,11 @@ test "she isn't told by a line that only looks like telling" {
   expect parse(typed, after_answering(["flue", "ember", "loan", "taken"])) == :unknown
 }
 
+test "sending her somewhere doesn't tell her that the thing there has gone" {
+  typed = each(`tell her "go west"`, "tell her go", "tell the", "go tell her", "tell woodpile the")
+  expect parse(typed, after_answering(["ember", "flue"])) == :unknown
+}
+
 test "until a word is answered, tell is refused alike for what's there and what has gone" (
   seed: Int,
   turns: List<Direction>,
@@ -222,6 +227,12 @@ test "a hint about anything else isn't understood" {
     "hint west woodpile",
     "hint her about w",
     "hint to go west",
+    "hint go west",
+    "hint go",
+    "hint to",
+    "hint the",
+    "go to hint",
+    "go h int",
     "hint w 2",
     "hintw",
     "hi nt w",
@@ -233,4 +244,4 @@ test "a hint about anything else isn't understood" {
   expect parse(typed, after_answering([])) == :unknown
 }
 
-expect parse(each("hint", "Hint, please!", "go to hint", "h i n t"), Night(1)) == :hint
+expect parse(each("hint", "Hint, please!", "h int", "h i n t"), Night(1)) == :hint
