@@ -131,6 +131,27 @@ spec fn is_typing_of(line: Str, answer: Str) -> Bool {
   line.chars.all(is_plain) and lexicon.spellings(line) == lexicon.spellings(answer)
 }
 
+fn is_name_of(words: [Text], direction: Direction, night: Night) -> Bool {
+  named(words.join(""), night) == direction
+}
+
+spec fn is_about(said: [Text], direction: Direction, night: Night) -> Bool {
+  is_name_of(said, direction, night)
+    or (said is ["about" | "the", ..] and is_name_of(said[1..], direction, night))
+    or (said is ["about", "the", ..] and is_name_of(said[2..], direction, night))
+}
+
+// Whether these are just the words of a telling, which names this direction or none.
+spec fn is_telling(words: [Text], direction: Direction, night: Night) -> Bool {
+  said = words.filter(word => word != "please")
+  match said {
+    ["tell"] | ["tell", "her"] => true
+    ["tell", "her", ..] => is_about(said[2..], direction, night)
+    ["tell", ..] => is_about(said[1..], direction, night)
+    else => false
+  }
+}
+
 pub fn parse(line: Str, night: Night) -> Command {
   // Once a blank has been shown, each spelling of its word is an answer and nothing else.
   claim every shown in night.script.lines {
@@ -149,6 +170,9 @@ pub fn parse(line: Str, night: Night) -> Command {
   }
 
   claim if result is :tell(direction) { night.is_ready(direction) }
+
+  // Telling can't be undone, so it takes a line that can mean nothing else.
+  claim if result is :tell(direction) { is_telling(lexicon.spellings(line), direction, night) }
 
   if not line.chars.all(is_plain) { return :unknown }
 

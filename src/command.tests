@@ -245,3 +245,41 @@ test "a hint about anything else isn't understood" {
 }
 
 expect parse(each("hint", "Hint, please!", "h int", "h i n t"), Night(1)) == :hint
+
+// Returns each form of a request: alone, and then naming the woodpile.
+fn forms(opening: Str, alone: Command, naming: Command) -> List<(Text, Command)> {
+  var lines: List<(Text, Command)> = [(opening, alone)]
+  for lead in ["", "about ", "the ", "about the "] {
+    for name in ["w", "wood pile"] { lines.push(("{opening} {lead}{name}", naming)) }
+  }
+
+  lines
+}
+
+test "a word put anywhere in a telling or a hint spoils it, unless it's please or makes another" {
+  night = after_answering(["ember", "flue"])
+  meanings = Map.of_pairs(
+    forms("tell", :tell(:west), :tell(:west))
+      + forms("tell her", :tell(:west), :tell(:west))
+      + forms("hint", :hint, :hint_about(:west))
+  )
+
+  extras = "please ask at face go look the to turn her about tell hint w left dawn flue not"
+  for form, meaning in meanings {
+    expect (form, parse(form, night)) == (form, meaning)
+    for extra in extras.words() {
+      for at in 0..=form.words().count() {
+        var words = form.words().list()
+        words.insert(at, extra)
+        typed = words.join(" ")
+        expected = if extra == "please" {
+          meaning
+        } else {
+          meanings.get(typed) else Command.unknown
+        }
+
+        expect (typed, parse(typed, night)) == (typed, expected)
+      }
+    }
+  }
+}

@@ -14,6 +14,11 @@ claim never uses grammar.Composer.compose except [Night.compose]
 claim never uses grammar.fill except [Night.say_filled, Script.call]
 claim never uses Script.call except [Night.ask, Night.end]
 
+// She's told about a thing only if the last line that was parsed asked for that.
+claim before Night.tell(_, direction) {
+  last command.parse(_, _) returned :tell(asked) and asked == direction
+}
+
 // No line is read into memory unless it's short enough to have been typed.
 claim before io.Reader.read_line(_, max_bytes) { max_bytes <= 4096 }
 claim never uses Stdin except [io.stdin, io.Reader.read_line, skip_line]
