@@ -21,6 +21,7 @@
 10. `hint` and `tell` reveal nothing about a thing that hasn't shown a blank.
 11. A hint takes no time, doesn't turn her, and changes no later verse.
 12. Asking for a hint by a thing's name and by its direction gives the same reply.
+13. She's told that a thing has gone only by a line that has just a telling's words.
 
 ## Other rules
 - A pair has to work both in southern English and in General American, so the lexicon keeps every
@@ -57,14 +58,16 @@
 - While a shown blank is unanswered, the reply to a line that isn't understood mentions `hint`.
 - `hint` lists the unanswered blanks by thing. A thing keeps the place of the first blank that it
   showed, even once that one is answered. A hint isn't an echo, and has no pause.
-- `hint` or `hint about`, with a direction or a name from the map, gives just that thing's part of
-  the list, or "No blank is waiting at the woodpile." With anything else, such as `hint left`,
-  `hint about` or "hint her about w", it isn't understood. As with `tell`, nor is "hint to go west".
+- `hint` takes a telling's forms, without "her". If it names a thing, it gives just that thing's part
+  of the list, or "No blank is waiting at the woodpile." With any other word, as in `hint left`,
+  `hint go west` or `go to hint`, it isn't understood.
 - "(Face the woodpile for a new blank.)" follows either reply if the thing has shown a blank, has
   another that I haven't seen, and she hasn't been told about it.
-- `tell` takes a direction or a name from the map. Alone, it means the ready thing whose word I
-  typed last, and a word that I type again counts for that. With anything else, such as `tell left`
-  or "tell her to go west", it isn't understood.
+- A telling is "tell", and then "her" if I like. If it names a thing, that goes on with an optional
+  "about", an optional "the", and a direction or a name from the map. "Please" may come anywhere.
+  Anything else, such as `tell left`, `tell the` or `go tell her`, isn't understood.
+- A telling that names nothing means the ready thing whose word I typed last, and a word that I type
+  again counts for that.
 - A `tell` is refused in the same words whether the thing is there, gone, or already told.
 - Telling doesn't change where she faces. She takes the news in four lines, with no echo and no
   mistake. Her other mistakes stay, and the thing still counts as asked.

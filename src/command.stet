@@ -60,45 +60,35 @@ fn named(word: Str, night: Night) -> Direction? {
 }
 
 // Returns the words that count in a `tell` or a `hint`. They're kept apart, so "tell here" isn't
-// "tell her e". A line with "to" has none, since "tell her to go west" isn't about what's there.
+// "tell her e". Other filler counts, since "tell her to go west" isn't about what's there.
 fn request_words(line: Str) -> List<Text> {
-  words = lexicon.spellings(line)
-  if words.has("to") { [] } else { words.filter(each => not filler.has(each)) }
+  lexicon.spellings(line).filter(each => each != "please")
 }
 
-// Returns the direction that's named after "hint" or "hint about".
-fn hinted_about(said: [Text], night: Night) -> Direction? {
-  match said {
-    ["hint", "about", _, ..] => named(said[2..].join(""), night)
-    ["hint", _, ..] => named(said[1..].join(""), night)
-    else => none
-  }
+fn after_optional(word: Str, said: [Text]) -> [Text] {
+  if said.first() is some(first) and first == word { said[1..] } else { said }
 }
 
-// Returns the gist of what follows "tell her about", which is empty for "tell" or "tell her" alone.
-fn told_about(said: [Text]) -> Text? {
-  match said {
-    ["tell", "about"] | ["tell", "her", "about"] => none
-    ["tell", "her", "about", ..] => said[3..].join("")
-    ["tell", "her", ..] | ["tell", "about", ..] => said[2..].join("")
-    ["tell", ..] => said[1..].join("")
-    else => none
-  }
+// Returns the direction that these words name, after an optional "about" and an optional "the".
+fn subject_direction(subject: [Text], night: Night) -> Direction? {
+  name = after_optional("the", after_optional("about", subject))
+  if name.any(each => filler.has(each)) { none } else { named(name.join(""), night) }
 }
 
-fn telling(subject: Str, night: Night) -> Command {
+// `subject` is whatever follows "tell" or "tell her".
+fn telling(subject: [Text], night: Night) -> Command {
   claim result is not :missing_word(_)
   claim if result is :tell(direction) { night.is_ready(direction) }
 
   // A thing that's named is told just if it's ready, and any other gets one and the same refusal.
-  claim if not subject.is_empty() and named(subject, night) is some(direction) {
+  claim if not subject.is_empty() and subject_direction(subject, night) is some(direction) {
     result == if night.is_ready(direction) { Command.tell(direction) } else { :nothing_to_tell }
   }
 
   candidates: List<Direction> = if subject.is_empty() {
     night.answered.map(blank => night.barn.spot_at(blank.distance).direction)
   } else {
-    [named(subject, night) else return :unknown]
+    [subject_direction(subject, night) else return :unknown]
   }
 
   direction = candidates.last_where(each => night.is_ready(each)) else return :nothing_to_tell
@@ -186,8 +176,11 @@ pub fn parse(line: Str, night: Night) -> Command {
   if named(word, night) is some(direction) { return :face(direction) }
 
   said = request_words(line)
-  if told_about(said) is some(subject) { return telling(subject, night) }
-  if hinted_about(said, night) is some(direction) { return :hint_about(direction) }
+  if said is ["tell", ..] { return telling(after_optional("her", said[1..]), night) }
+  if said.join("") == "hint" { return :hint }
+  if said is ["hint", ..] and subject_direction(said[1..], night) is some(direction) {
+    return :hint_about(direction)
+  }
 
   match word {
     "left" => :face(turned(night, -1))
@@ -196,7 +189,6 @@ pub fn parse(line: Str, night: Night) -> Command {
     "again" | "ahead" => :face(night.faced.last() else Direction.north)
     "map" | "m" => :map
     "help" | "h" => :help
-    "hint" => :hint
     "dawn" | "sleep" | "quit" | "q" | "exit" => :dawn
     else => :unknown
   }
