@@ -190,6 +190,12 @@ test "sending her somewhere doesn't tell her that the thing there has gone" {
   expect parse(typed, after_answering(["ember", "flue"])) == :unknown
 }
 
+test "a question or a picture doesn't tell her, though other lines overlook them" {
+  night = after_answering(["loan", "taken", "ember", "flue"])
+  expect parse(each("tell ?", "tell w?", "tell 🪜", "tell ↑"), night) == :unknown
+  expect parse("flue?", night) is :missing_word(_) and parse("hint w?", night) == :hint_about(:west)
+}
+
 test "until a word is answered, tell is refused alike for what's there and what has gone" (
   seed: Int,
   turns: List<Direction>,

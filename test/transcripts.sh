@@ -25,3 +25,4 @@ night hint-refused 2 'ne,e,hint bucket,hint left,hint tractor,w,hintw,hint about
 night hint-owl 5 'ne,se,up,n,hint barn owl,spare,hint above,hint piglet,left,dawn'
 night tell-words 2 'ne,e,w,ember,flue,tell her "go west",tell her go,tell the,go tell her,tell her: look at the woodpile,tell woodpile the,w,Please, tell her about the wood-pile!,dawn'
 night hint-words 2 'ne,e,w,hint go west,hint go,hint to,go to hint,hint the,hint the woodpile, please,hint w?,h int,dawn'
+night tell-marks 2 'tell ?,ne,e,n,w,loan,taken,ember,flue?,tell ?,tell 🪜,tell ↑,tell ^,tell w?,"tell",Tell her: ‘ladder’.,dawn'
