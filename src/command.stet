@@ -142,6 +142,14 @@ spec fn is_telling(words: [Text], direction: Direction, night: Night) -> Bool {
   }
 }
 
+spec fn has_only_telling_marks(line: Str) -> Bool {
+  line.chars.all(char => {
+    char is 'a'..='z' | 'A'..='Z' | '.' | ',' | ':' | ';' | '!' | '-'
+      or char is '\'' | '‘' | '’' | '"' | '“' | '”'
+      or char.is_space()
+  })
+}
+
 pub fn parse(line: Str, night: Night) -> Command {
   // Once a blank has been shown, each spelling of its word is an answer and nothing else.
   claim every shown in night.script.lines {
@@ -163,6 +171,7 @@ pub fn parse(line: Str, night: Night) -> Command {
 
   // Telling can't be undone, so it takes a line that can mean nothing else.
   claim if result is :tell(direction) { is_telling(lexicon.spellings(line), direction, night) }
+  claim if result is :tell(_) | :nothing_to_tell { has_only_telling_marks(line) }
 
   if not line.chars.all(is_plain) { return :unknown }
 

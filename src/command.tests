@@ -289,3 +289,25 @@ test "a word put anywhere in a telling or a hint spoils it, unless it's please o
     }
   }
 }
+
+fn check_stray_in_telling(night: Night, meaning: Command, stray: Char) {
+  // An apostrophe counts as a letter.
+  if stray is 'a'..='z' | 'A'..='Z' | '\'' { return }
+  is_allowed = stray.is_space() or `.,:;!-'"‘’“”`.char_list().has(stray)
+  for typed in ["tell {stray}", "{stray}tell her", "tell{stray}w", "tell wood{stray}pile"] {
+    expect (typed, parse(typed, night)) == (typed, if is_allowed { meaning } else { :unknown })
+  }
+}
+
+test "a telling may have its own marks and no others, whether or not anything is ready" {
+  (ready, unready) = (after_answering(["ember", "flue"]), after_answering([]))
+
+  // These are Latin-1, punctuation up to the arrows, and some pictures.
+  for (first, end) in [(0, 0x100), (0x2000, 0x2200), (0x1fa70, 0x1fb00)] {
+    for code in first..end {
+      stray = Char.of(u32(code)) else panic("it's a character")
+      check_stray_in_telling(ready, :tell(:west), stray)
+      check_stray_in_telling(unready, :nothing_to_tell, stray)
+    }
+  }
+}
