@@ -21,7 +21,7 @@
 10. `hint` and `tell` reveal nothing about a thing that hasn't shown a blank.
 11. A hint takes no time, doesn't turn her, and changes no later verse.
 12. Asking for a hint by a thing's name and by its direction gives the same reply.
-13. She's told that a thing has gone only by a line that has just a telling's words.
+13. She's told that a thing has gone only by a line that has just a telling's words and marks.
 
 ## Other rules
 - A pair has to work both in southern English and in General American, so the lexicon keeps every
@@ -66,6 +66,9 @@
 - A telling is "tell", and then "her" if I like. If it names a thing, that goes on with an optional
   "about", an optional "the", and a direction or a name from the map. "Please" may come anywhere.
   Anything else, such as `tell left`, `tell the` or `go tell her`, isn't understood.
+- A telling may have spaces, full stops, commas, colons, semicolons, exclamation marks, plain
+  hyphens, and single or double quotation marks, straight or curly. With any other mark or picture it
+  isn't understood, whether or not anything is ready. Any other line overlooks those too.
 - A telling that names nothing means the ready thing whose word I typed last, and a word that I type
   again counts for that.
 - A `tell` is refused in the same words whether the thing is there, gone, or already told.

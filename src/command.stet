@@ -25,6 +25,8 @@ pub const help = """
 
 const filler: List<Text> = ["ask", "at", "face", "go", "look", "please", "the", "to", "turn"]
 
+const telling_marks: List<Char> = ['.', ',', ':', ';', '!', '-', '\'', '"', '‘', '’', '“', '”']
+
 const compass_points = 8
 
 // Turns clockwise from the last compass point that she faced. She wakes facing north.
@@ -116,6 +118,11 @@ fn is_plain(char: Char) -> Bool {
     or (unicode.is_punctuation_or_symbol(char) and char != '\u{fffd}')
 }
 
+// Any other mark may be a question, or stand for another thing.
+fn suits_telling(char: Char) -> Bool {
+  char is 'a'..='z' | 'A'..='Z' or char.is_space() or telling_marks.has(char)
+}
+
 // Whether the line is these words, in any case, with any spaces and punctuation between them.
 spec fn is_typing_of(line: Str, answer: Str) -> Bool {
   line.chars.all(is_plain) and lexicon.spellings(line) == lexicon.spellings(answer)
@@ -185,7 +192,10 @@ pub fn parse(line: Str, night: Night) -> Command {
   if named(word, night) is some(direction) { return :face(direction) }
 
   said = request_words(line)
-  if said is ["tell", ..] { return telling(after_optional("her", said[1..]), night) }
+  if said is ["tell", ..] and line.chars.all(suits_telling) {
+    return telling(after_optional("her", said[1..]), night)
+  }
+
   if said.join("") == "hint" { return :hint }
   if said is ["hint", ..] and subject_direction(said[1..], night) is some(direction) {
     return :hint_about(direction)
