@@ -391,6 +391,17 @@ test "telling her can be the night's last turn" with scenarios {
   })
 }
 
+const warning = "(There's time for just one more turn.)"
+
+test "once her map is finished, the prompt still gives the time, and warns of dawn" with scenarios {
+  finished = "Her map is finished. Press Enter for dawn, or ask something again."
+  with_barn(() => {
+    page = transcript("-q -s 2", "\n".repeat(10) + "ember\nflue\n" + "e\n".repeat(30))
+    expect page.contains("\n\nIt's 10:30. {finished}\n")
+    expect page.contains("\n\n{warning}\nIt's 5:45. {finished}\n") and page.count(warning) == 1
+  })
+}
+
 test "a tally comes before the poem, if any blank was shown" with scenarios {
   with_barn(() => {
     expect not transcript("-q -s 2", "w\nne\ne\ndawn\n").contains("Missing words")

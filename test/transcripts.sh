@@ -11,6 +11,8 @@ night() {
   diff -u "$nights/$1.txt" played
 }
 
+easts() { yes e | head -n "$1" | paste -s -d , -; }
+
 night hints 2 'hint,tell,tell w,tell ne,ne,e,w,hint,flew,flue,tell,smoke,hint,ember,smoke,hint,help,dawn'
 night woodpile 2 'ne,e,w,flue,ember,tell her about the woodpile,map,w,tell w,flue,pyre,dawn'
 night third-blank 2 'ne,e,w,n,w,loan,hint,taken,ember,pyre,tell,flue,hint,tell barn owl,dawn'
@@ -26,3 +28,5 @@ night hint-owl 5 'ne,se,up,n,hint barn owl,spare,hint above,hint piglet,left,daw
 night tell-words 2 'ne,e,w,ember,flue,tell her "go west",tell her go,tell the,go tell her,tell her: look at the woodpile,tell woodpile the,w,Please, tell her about the wood-pile!,dawn'
 night hint-words 2 'ne,e,w,hint go west,hint go,hint to,go to hint,hint the,hint the woodpile, please,hint w?,h int,dawn'
 night tell-marks 2 'tell ?,ne,e,n,w,loan,taken,ember,flue?,tell ?,tell 🪜,tell ↑,tell ^,tell w?,"tell",Tell her: ‘ladder’.,dawn'
+night last-turn-finished 2 ",,,,,,,,,,ember,flue,$(easts 29),hint w,tell"
+night last-turn 2 "ne,e,w,$(easts 36),hint w,w"
