@@ -45,6 +45,13 @@ pub fn draw(night: Night) -> Text {
 }
 
 pub fn prompt(night: Night) -> Text {
+  // It begins with the time, under a warning just if the next turn is the last.
+  claim if night.turns() == 39 {
+    result.starts_with("(There's time for just one more turn.)\nIt's {night.time()}. ")
+  } else {
+    result.starts_with("It's {night.time()}. ")
+  }
+
   unasked = night.unasked()
   if unasked.is_empty() {
     return "Her map is finished. Press Enter for dawn, or ask something again."

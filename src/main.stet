@@ -19,6 +19,19 @@ claim before Night.tell(_, direction) {
   last command.parse(_, _) returned :tell(asked) and asked == direction
 }
 
+// Each line is read straight after a prompt, and each turn has had a prompt at its own time. So the
+// night can't run out without the last turn's warning.
+claim before read_command(_, night) {
+  last Console.print(text) returned _ and text == "\n{chart.prompt(night)}"
+}
+
+claim before Night.face(night, _) { was_prompted(night) }
+claim before Night.tell(night, _) { was_prompted(night) }
+
+spec fn was_prompted(night: Night) -> Bool {
+  last read_command(_, prompted) returned _ and prompted.turns() == night.turns()
+}
+
 // No line is read into memory unless it's short enough to have been typed.
 claim before io.Reader.read_line(_, max_bytes) { max_bytes <= 4096 }
 claim never uses Stdin except [io.stdin, io.Reader.read_line, skip_line]

@@ -572,3 +572,31 @@ test "a hint has no pause" with scenarios {
     expect process.stdout().contains("(Face the woodpile for a new blank.)\n\nIt's 8:45.")
   })
 }
+
+test "every prompt gives the time, and just those at 5:45 warn, however the night is spent"
+    with scenarios {
+  with_barn(() => {
+    var last_questions = Set<Text>()
+    for seed in 0..12 {
+      barn = Barn(seed)
+      var rng = random.new(seed), minutes = 8 * 60
+      survey = "\n".repeat(if seed % 2 == 0 { 10 } else { 0 })
+      moves = List.filled_by(200, _ => "{random_move(edit rng, barn).1}\n")
+      parts = transcript("-q -s {seed}", survey + moves.join(""))
+        .split_text("\nIt's ")
+        .map(part => Text(part))
+      for index, part in parts[1..] {
+        time = "{(minutes / 60 - 1) % 12 + 1}:{(minutes % 60).zero_pad(2)}"
+        expect part.starts_with("{time}. ")
+        expect parts[index].ends_with(if time == "5:45" { "\n\n{warning}" } else { "\n" })
+        if time == "5:45" { last_questions.add(part.words().get(1) else "") }
+        if part.contains(" off\n") or part.contains("\nYou tell her about ") { minutes += 15 }
+      }
+
+      // There was a prompt for each quarter of an hour until six.
+      expect minutes == 18 * 60
+    }
+
+    expect last_questions.keys().sorted() == ["Her", "Where"]
+  })
+}

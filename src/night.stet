@@ -115,6 +115,7 @@ pub fn Night.face(edit self, direction: Direction) {
   // Things stay put.
   claim @barn == old @barn
   claim @told == old @told and @answered == old @answered
+  claim @faced == old @faced + [direction]
 
   // She never calls to a thing that she knows has gone.
   claim if @told.has(direction) {
@@ -255,9 +256,14 @@ pub fn Night.tell(edit self, direction: Direction) {
   @script.say(thing.told)
 }
 
-fn Night.turns(self) -> Int { @faced.size + @told.size }
+pub fn Night.turns(self) -> Int { @faced.size + @told.size }
 
-pub fn Night.is_over(self) -> Bool { @turns() >= turns_per_night }
+pub fn Night.is_over(self) -> Bool {
+  // The prompt claims that it warns of this, one turn before.
+  claim result == (@turns() >= 40)
+
+  @turns() >= turns_per_night
+}
 
 // Returns the time on a twelve-hour clock, such as "8:15".
 pub fn Night.time(self) -> Text {
