@@ -22,6 +22,7 @@
 11. A hint takes no time, doesn't turn her, and changes no later verse.
 12. Asking for a hint by a thing's name and by its direction gives the same reply.
 13. She's told that a thing has gone only by a line that has just a telling's words and marks.
+14. Every prompt gives the time, and the night never runs out without a warning.
 
 ## Other rules
 - A pair has to work both in southern English and in General American, so the lexicon keeps every
@@ -40,6 +41,9 @@
 - The night runs from 8:00 to 6:00, at a quarter of an hour a turn, so dawn comes after 40 turns at
   the latest. Facing a thing is a turn, and so is telling her about one. Nothing else takes time,
   not even a `tell` that's refused.
+- Once her map is finished, the prompt reads "It's 10:30. Her map is finished. Press Enter for dawn,
+  or ask something again." Every prompt at 5:45, of either kind, has "(There's time for just one
+  more turn.)" directly above it. A hint at 5:45 reads as at any other time.
 - She overlooks case, spaces and punctuation in a command or an answer, and nothing else. But "tell",
   "her" and "about" have to be whole words, and so does "hint" before a thing. A straight apostrophe
   counts as a letter. A line with a digit, an accent or an arrow key in it isn't understood, and nor

@@ -53,9 +53,12 @@ pub fn prompt(night: Night) -> Text {
   }
 
   unasked = night.unasked()
-  if unasked.is_empty() {
-    return "Her map is finished. Press Enter for dawn, or ask something again."
+  question = if unasked.is_empty() {
+    "Her map is finished. Press Enter for dawn, or ask something again."
+  } else {
+    "Where should she face? (Still to ask: {unasked.map(label).join(" ")})"
   }
 
-  "It's {night.time()}. Where should she face? (Still to ask: {unasked.map(label).join(" ")})"
+  warning = if night.is_last_turn() { "(There's time for just one more turn.)\n" } else { "" }
+  "{warning}It's {night.time()}. {question}"
 }

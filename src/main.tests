@@ -528,8 +528,7 @@ test "answers, hints and tellings in any order get the replies that a plain mode
       page = transcript("-q -s {seed}", moves.map(move => "{move.1}\n").join(""))
       check_page(page, barn)
 
-      prompt = "\nIt's "
-      turns = page.replace("\nHer map is finished.", prompt).split_text(prompt)[1..]
+      turns = page.split_text("\nIt's ")[1..]
       expect turns.size == moves.size + 1
       for index, (move, _) in moves { player.check(move, turns[index].cut('\n').1 else "", barn) }
 

@@ -265,6 +265,8 @@ pub fn Night.is_over(self) -> Bool {
   @turns() >= turns_per_night
 }
 
+pub fn Night.is_last_turn(self) -> Bool { @turns() == turns_per_night - 1 }
+
 // Returns the time on a twelve-hour clock, such as "8:15".
 pub fn Night.time(self) -> Text {
   hour = (dusk_hour + @turns() / turns_per_hour - 1) % 12 + 1
