@@ -253,6 +253,15 @@ test "the tractor's words count however they're spelled, and no others do" with 
   })
 }
 
+test "a word counts in straight quotation marks, and e'er counts for air" with scenarios {
+  with_barn(() => {
+    expect replies(transcript("-q -s 2", "ne\ne\nw\n'flue'\n"))[3] == "8:45 {one_more("Flue")}"
+    for word in ["e'er", "e’er"] {
+      expect replies(transcript("-q -s 1", "n\ne\nne\n{word}\n"))[3] == "8:45 {one_more("Air")}"
+    }
+  })
+}
+
 // Returns the calls that she makes at dusk.
 fn dusk_calls(page: Str) -> List<Text> {
   lines = page.cut_text("\nThe barn, as").0.lines()

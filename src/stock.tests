@@ -69,7 +69,7 @@ test "only a thing can leave a blank" {
 
 test "a blank has at least the other spellings that the owner asked for" {
   wanted = """
-    Air: heir, ere; Away: aweigh; Born: borne; Bye: by, buy; Eaten: Eton; Fair: fare;
+    Air: heir, ere, e'er; Away: aweigh; Born: borne; Bye: by, buy; Eaten: Eton; Fair: fare;
     Flue: flew, flu; Lent: leant; Loan: lone; Market: mark it; Missed: mist; None: nun; Pie: pi;
     Sold: soled; Towed: toad, toed
     """

@@ -30,3 +30,4 @@ night hint-words 2 'ne,e,w,hint go west,hint go,hint to,go to hint,hint the,hint
 night tell-marks 2 'tell ?,ne,e,n,w,loan,taken,ember,flue?,tell ?,tell 🪜,tell ↑,tell ^,tell w?,"tell",Tell her: ‘ladder’.,dawn'
 night last-turn-finished 2 ",,,,,,,,,,ember,flue,$(easts 29),hint w,tell"
 night last-turn 2 "ne,e,w,$(easts 36),hint w,w"
+night apostrophes 1 "n,e,e'er,'ne',e'er,E’er!,'toad',tell 'tractor',dawn"
