@@ -4,6 +4,7 @@ import ./barn { Direction }
 import ./lexicon
 import ./night { Night }
 import ./script { Echo }
+import ./typing
 
 pub type Command =
   | face(Direction)
@@ -125,7 +126,7 @@ fn suits_telling(char: Char) -> Bool {
 
 // Whether the line is these words, in any case, with any spaces and punctuation between them.
 spec fn is_typing_of(line: Str, answer: Str) -> Bool {
-  line.chars.all(is_plain) and lexicon.spellings(line) == lexicon.spellings(answer)
+  line.chars.all(is_plain) and typing.words_in(line) == typing.words_in(answer)
 }
 
 fn is_name_of(words: [Text], direction: Direction, night: Night) -> Bool {

@@ -101,6 +101,38 @@ test "each spelling of a blank means nothing until it's shown, and is an answer 
   expect answered.size == blanks.size
 }
 
+// Returns nights that have shown every blank between them, each with those that it adds.
+fn nights_with_blanks_shown() -> List<(Night, List<Echo>)> {
+  var nights = List<(Night, List<Echo>)>(), met = Set<Pair>()
+  for seed in 0..1000 {
+    var night = Night(seed)
+    blanks = night.barn.spots.filter(spot => spot.is_gone).flat_map(spot => spot.thing.blanks)
+    if blanks.all(blank => met.has(blank)) { continue }
+    for turn in 0..30 { night.face(Direction.all[turn % 10]) }
+
+    added: List<Echo> =
+      night.script.blanks().filter(blank => not met.has(blank.pair)).map(blank => copy blank)
+    met.extend(added.map(blank => blank.pair))
+    nights.push((night, added))
+    if met.size == all_blanks().size { return nights }
+  }
+
+  panic("each blank comes up in some barn")
+}
+
+test "each spelling of a shown blank counts in any quotation marks, and with either apostrophe" {
+  for (night, blanks) in nights_with_blanks_shown() {
+    for blank in blanks {
+      for word in blank.pair.spellings() {
+        curly = word.replace("'", "’")
+        for typed in ["'{word}'", "\"{word}\"", "‘{word}’", "“{word}”", "{curly}", "'{curly}'"] {
+          expect (typed, parse(typed, night)) == (typed, :missing_word(blank))
+        }
+      }
+    }
+  }
+}
+
 const sounds_file: Str = embed "../verse/sounds.txt"
 
 test "a word is an answer if it sounds just like a blank that's been shown, and not otherwise" {
@@ -125,7 +157,7 @@ test "a key, a number or a foreign word isn't taken for the command inside it" {
 fn check_stray(night: Night, stray: Char) {
   // This one stands for bytes that weren't text.
   is_mark = unicode.is_punctuation_or_symbol(stray) and stray != '\u{fffd}'
-  if stray is 'a'..='z' | 'A'..='Z' | '\'' { return }
+  if stray is 'a'..='z' | 'A'..='Z' { return }
   for (typed, meaning) in [("up{stray}", Command.face(:up)), ("{stray}dawn", :dawn)] {
     expected = if is_mark or stray.is_space() { meaning } else { Command.unknown }
     expect (typed, parse(typed, night)) == (typed, expected)
@@ -291,8 +323,7 @@ test "a word put anywhere in a telling or a hint spoils it, unless it's please o
 }
 
 fn check_stray_in_telling(night: Night, meaning: Command, stray: Char) {
-  // An apostrophe counts as a letter.
-  if stray is 'a'..='z' | 'A'..='Z' | '\'' { return }
+  if stray is 'a'..='z' | 'A'..='Z' { return }
   is_allowed = stray.is_space() or `.,:;!-'"‘’“”`.char_list().has(stray)
   for typed in ["tell {stray}", "{stray}tell her", "tell{stray}w", "tell wood{stray}pile"] {
     expect (typed, parse(typed, night)) == (typed, if is_allowed { meaning } else { :unknown })
