@@ -14,8 +14,8 @@
 5. A farther thing answers later, and farther across the line.
 6. A thing that has gone never answers, and I meet no blank before I've learned how echoes work.
 7. Her mistakes come back in later verses, and she only repeats mistakes that she has made.
-8. Once a blank has been shown, typing its word is always taken as my answer. It never turns her,
-   takes time or ends the night.
+8. Once a blank has been shown, typing its word is always taken as my answer, in any listed spelling
+   and with or without quotation marks. It never turns her, takes time or ends the night.
 9. She learns that a thing has gone only when I've answered two of its blanks and told her. After
    that she never calls to it, or repeats a mistake about it.
 10. `hint` and `tell` reveal nothing about a thing that hasn't shown a blank.
@@ -46,8 +46,8 @@
   more turn.)" directly above it. A hint at 5:45 reads as at any other time.
 - She overlooks case, spaces and punctuation in a command or an answer, and nothing else. But "tell",
   "her" and "about" have to be whole words, and so does "hint" before a thing. A straight apostrophe
-  counts as a letter. A line with a digit, an accent or an arrow key in it isn't understood, and nor
-  is one of 4,096 bytes or more.
+  is overlooked just as a curly one is, so "eer" does for "e'er". A line with a digit, an accent or
+  an arrow key in it isn't understood, and nor is one of 4,096 bytes or more.
 - A verse has two echoes while its thing has two left. When a thing has none, she just nods to it.
 - Once she has made a mistake, every verse repeats one. The exceptions are her first verse to a gone
   thing, any in which she's too shy to call it, and those about a thing that she knows has gone.

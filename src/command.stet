@@ -1,7 +1,6 @@
 // Understands what the player types.
 import unicode
 import ./barn { Direction }
-import ./lexicon
 import ./night { Night }
 import ./script { Echo }
 import ./typing
@@ -45,7 +44,7 @@ fn her_choice(night: Night) -> Direction? {
 
 // Joining the words makes "north east", "north-east" and "northeast" the same.
 fn gist(line: Str) -> Text {
-  lexicon.spellings(line).filter(each => not filler.has(each)).join("")
+  typing.words(line).filter(each => not filler.has(each)).join("")
 }
 
 // Returns the direction that has this name, or whose thing has.
@@ -64,9 +63,7 @@ fn named(word: Str, night: Night) -> Direction? {
 
 // Returns the words that count in a `tell` or a `hint`. They're kept apart, so "tell here" isn't
 // "tell her e". Other filler counts, since "tell her to go west" isn't about what's there.
-fn request_words(line: Str) -> List<Text> {
-  lexicon.spellings(line).filter(each => each != "please")
-}
+fn request_words(line: Str) -> List<Text> { typing.words(line).filter(each => each != "please") }
 
 fn after_optional(word: Str, said: [Text]) -> [Text] {
   if said.first() is some(first) and first == word { said[1..] } else { said }
@@ -126,7 +123,7 @@ fn suits_telling(char: Char) -> Bool {
 
 // Whether the line is these words, in any case, with any spaces and punctuation between them.
 spec fn is_typing_of(line: Str, answer: Str) -> Bool {
-  line.chars.all(is_plain) and typing.words_in(line) == typing.words_in(answer)
+  line.chars.all(is_plain) and typing.words(line) == typing.words(answer)
 }
 
 fn is_name_of(words: [Text], direction: Direction, night: Night) -> Bool {
@@ -178,7 +175,7 @@ pub fn parse(line: Str, night: Night) -> Command {
   claim if result is :tell(direction) { night.is_ready(direction) }
 
   // Telling can't be undone, so it takes a line that can mean nothing else.
-  claim if result is :tell(direction) { is_telling(lexicon.spellings(line), direction, night) }
+  claim if result is :tell(direction) { is_telling(typing.words(line), direction, night) }
   claim if result is :tell(_) | :nothing_to_tell { has_only_telling_marks(line) }
 
   if not line.chars.all(is_plain) { return :unknown }

@@ -1,3 +1,4 @@
+import ./lexicon
 import ./stock { Pair }
 
 test "a direction can be spelled in the usual ways" {

@@ -34,7 +34,7 @@ display=dɪˈspleɪ do=du done=dʌn door=dɔr dotty=ˈdɒti
 double=ˈdʌbəl doubt=daʊt down=daʊn dream=drim dressed=drɛst
 drink=drɪŋk drum=drʌm dry=draɪ dust=dʌst dwell=dwɛl
 
-ear=ɪr eat=it eaten=ˈitən eerie=ˈɪri effect=ɪˈfɛkt ember=ˈɛmbər employed=ɪmˈplɔɪd end=ɛnd
+e'er=ɛr ear=ɪr eat=it eaten=ˈitən eerie=ˈɪri effect=ɪˈfɛkt ember=ˈɛmbər employed=ɪmˈplɔɪd end=ɛnd
 endear=ɪnˈdɪr enough=ɪˈnʌf ere=ɛr erred=ɜrd esteem=ɪˈstim eton=ˈitən eve=iv expect=ɪkˈspɛkt
 explain=ɪkˈspleɪn explode=ɪkˈsploʊd expound=ɪkˈspaʊnd eye=aɪ
 

@@ -1,7 +1,7 @@
 # The other ways in which a player may spell a blank's word. Each has to be in sounds.txt, with just
 # the sound of the word before the colon.
 
-air: heir, ere
+air: heir, ere, e'er
 away: aweigh
 born: borne
 bye: by, buy
