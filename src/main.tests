@@ -262,6 +262,15 @@ test "a word counts in straight quotation marks, and e'er counts for air" with s
   })
 }
 
+test "trying to turn her gives no word away" with scenarios {
+  with_barn(() => {
+    for input in ["n\ne\nup\nup\nlook away\n", "n\ne\nse\nse\nturn over\n"] {
+      expect replies(transcript("-q -s 1", input))[4..]
+        == ["9:00 {try_hint}", "9:00 {tally(0, 3, 0)}"]
+    }
+  })
+}
+
 // Returns the calls that she makes at dusk.
 fn dusk_calls(page: Str) -> List<Text> {
   lines = page.cut_text("\nThe barn, as").0.lines()

@@ -31,3 +31,5 @@ night tell-marks 2 'tell ?,ne,e,n,w,loan,taken,ember,flue?,tell ?,tell 🪜,tell
 night last-turn-finished 2 ",,,,,,,,,,ember,flue,$(easts 29),hint w,tell"
 night last-turn 2 "ne,e,w,$(easts 36),hint w,w"
 night apostrophes 1 "n,e,e'er,'ne',e'er,E’er!,'toad',tell 'tractor',dawn"
+night look-away 1 'n,e,up,up,se,se,look away,turn over,go away,hint,the end,away please,go west,turn left,dawn'
+night to-market 5 "ne,se,up,n,go to market,to market,'salt',tell her please,dawn"
