@@ -172,6 +172,11 @@ pub fn parse(line: Str, night: Night) -> Command {
       and any spelling in blank.pair.spellings() { gist(line) == gist(spelling) }
   }
 
+  // Trying to turn her never gives a word away.
+  claim if typing.words(line).any(word => word is "ask" | "face" | "go" | "look" | "turn") {
+    result is not :missing_word(_)
+  }
+
   claim if result is :tell(direction) { night.is_ready(direction) }
 
   // Telling can't be undone, so it takes a line that can mean nothing else.

@@ -134,6 +134,26 @@ test "each spelling of a shown blank counts in any quotation marks, and with eit
   }
 }
 
+test "no spelling of a blank counts beside a word that sends her somewhere, but other filler is fine" {
+  for (night, blanks) in nights_with_blanks_shown() {
+    for blank in blanks {
+      for word in blank.pair.spellings() {
+        for order in ["ask", "Face", "GO", "look", "turn"] {
+          for typed in ["{order} {word}", "{word} {order}", "please {order} to the '{word}'"] {
+            expect (typed, parse(typed, night)) == (typed, :unknown)
+          }
+        }
+
+        for typed in ["the {word}", "to {word}", "at the {word}", "{word} please"] {
+          expect (typed, parse(typed, night)) == (typed, :missing_word(blank))
+        }
+      }
+    }
+
+    expect parse("go west", night) == :face(:west) and parse("go ne", night) == :face(:northeast)
+  }
+}
+
 const sounds_file: Str = embed "../verse/sounds.txt"
 
 test "a word is an answer if it sounds just like a blank that's been shown, and not otherwise" {
