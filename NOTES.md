@@ -54,6 +54,8 @@
 - A blank has an underscore for each letter of the verse's own spelling. Once it has been shown,
   that spelling and any in verse/spellings.txt answer it. Before then they aren't understood, and
   nor is a longer word that only ends in the sound, such as "remember" for "Ember."
+- A line with the whole word "ask", "face", "go", "look" or "turn" is never an answer, and no spelling
+  of a missing word has one. "At", "please", "the" and "to" are overlooked, so `to market` counts.
 - The night's first verse with a blank is followed by an invitation to type the word, unless it was
   the 40th turn. From then on, `help` ends with it too.
 - A blank counts once, however often it's answered. A thing is ready when two of its blanks have

@@ -23,7 +23,7 @@ pub const help = """
   Enter lets her choose. "map" shows the barn, and "dawn" ends the night.
   """
 
-const filler: List<Text> = ["ask", "at", "face", "go", "look", "please", "the", "to", "turn"]
+const filler: List<Text> = typing.orders + ["at", "please", "the", "to"]
 
 const telling_marks: List<Char> = ['.', ',', ':', ';', '!', '-', '\'', '"', '‘', '’', '“', '”']
 
@@ -186,7 +186,10 @@ pub fn parse(line: Str, night: Night) -> Command {
   if not line.chars.all(is_plain) { return :unknown }
 
   word = gist(line)
-  if blank_for(word, night) is some(blank) { return :missing_word(blank) }
+  if not typing.is_order(line) and blank_for(word, night) is some(blank) {
+    return :missing_word(blank)
+  }
+
   if line.is_blank() {
     return if her_choice(night) is some(next) { :face(next) } else { :dawn }
   }

@@ -3,6 +3,7 @@
 import ./grammar { Slots }
 import ./lexicon { Lexicon, Sound }
 import ./prosody
+import ./typing
 
 const sounds_file: Str = embed "../verse/sounds.txt"
 const stresses_file: Str = embed "../verse/stresses.txt"
@@ -89,11 +90,14 @@ pub fn Pair.line(self, slots: Slots) -> Text {
 // This is how she greets the barn when she wakes.
 pub fn Pair.is_greeting(self) -> Bool { @call.starts_with("Good evening") }
 
+// An order is never taken as an answer, so a blank spelled "look out" could never be filled.
+pub type Spelling = Text where not typing.is_order(it)
+
 // Returns each way in which a player who has only heard the echo may write it.
-pub fn Pair.spellings(self) -> List<Text> {
+pub fn Pair.spellings(self) -> List<Spelling> {
   claim result.has(@echo)
 
-  [Text(@echo)] + (other_spellings.get(@sound) else [])
+  [Spelling(@echo)] + (other_spellings.get(@sound) else [])
 }
 
 pub type Answers = List<Pair> where it.all(pair => pair.mood != :missing)
@@ -181,8 +185,8 @@ fn parse_pairs(text: Str, is_gossip: Bool) -> Answers {
 }
 
 // Reads lines such as "flue: flew, flu", and files the other spellings under their sound.
-fn parse_spellings(text: Str) -> Map<Sound, List<Text>> {
-  var by_sound = Map<Sound, List<Text>>()
+fn parse_spellings(text: Str) -> Map<Sound, List<Spelling>> {
+  var by_sound = Map<Sound, List<Spelling>>()
   for line in lexicon.entries(text) {
     (word, some(others)) = line.cut(':') else fail StockError.malformed(line)
     sound = words.sound(word)

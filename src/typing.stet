@@ -1,6 +1,9 @@
 // The words of a line that the player types.
 import ./lexicon
 
+// These words send her somewhere.
+pub const orders: List<Text> = ["ask", "face", "go", "look", "turn"]
+
 // What the claims mean by a typed line's words: the runs of letters, in lower case.
 spec fn words_in(line: [u8]) -> [[u8]] {
   line.map(byte => letter_or_space(byte)).parts(' ').filter(word => word.size > 0)
@@ -17,3 +20,5 @@ pub fn words(line: Str) -> List<Text> {
 
   lexicon.spellings(line.replace("'", " "))
 }
+
+pub fn is_order(line: Str) -> Bool { words(line).any(word => orders.has(word)) }
