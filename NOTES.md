@@ -1,11 +1,5 @@
 # Notes
 
-## Open question
-- Should `hint woodpile` say "(Face the woodpile for a new blank.)" before the woodpile has shown any
-  blank? The ticket asks for that line whenever a thing has a blank that I haven't seen. But only a
-  thing that has gone has blanks, so ten hints at dusk would give away all three, against rule 10.
-  (She'd also be too shy to call there yet.) The rule is kept, and the line waits for the first blank.
-
 ## Rules that must always hold
 1. Every echo is the real closing sound of its line, and makes sense as a reply.
 2. Every line of verse scans aloud, and rhymes, in every direction.
@@ -74,7 +68,7 @@
   Anything else, such as `tell left`, `tell the` or `go tell her`, isn't understood.
 - A telling may have spaces, full stops, commas, colons, semicolons, exclamation marks, plain
   hyphens, and single or double quotation marks, straight or curly. With any other mark or picture it
-  isn't understood, whether or not anything is ready. Any other line overlooks those too.
+  isn't understood, whether or not anything is ready. Other lines overlook all of those.
 - A telling that names nothing means the ready thing whose word I typed last, and a word that I type
   again counts for that.
 - A `tell` is refused in the same words whether the thing is there, gone, or already told.
