@@ -186,7 +186,7 @@ pub fn parse(line: Str, night: Night) -> Command {
   if not line.chars.all(is_plain) { return :unknown }
 
   word = gist(line)
-  if not typing.is_order(line) and blank_for(word, night) is some(blank) {
+  if blank_for(word, night) is some(blank) and not typing.is_order(line) {
     return :missing_word(blank)
   }
 
