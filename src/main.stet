@@ -21,6 +21,8 @@ claim before Night.tell(_, direction) {
 
 // Each line is read straight after a prompt, and each turn has had a prompt at its own time. So the
 // night can't run out without the last turn's warning.
+claim never uses io.Reader.read_line except [read_command]
+
 claim before read_command(_, night) {
   last Console.print(text) returned _ and text == "\n{chart.prompt(night)}"
 }
