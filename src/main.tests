@@ -85,7 +85,10 @@ test "the map loses a question mark for each thing that she asks" with scenarios
 }
 
 test "a seed has to be a number" with scenarios {
-  with_barn(() => { expect run_command("--seed hay").exit_code == 2 })
+  with_barn(() => {
+    result = run_command("--seed hay")
+    expect result.exit_code == 2 and result.stdout == "" and result.stderr.contains("integer")
+  })
 }
 
 test "dawn comes once, whether it's asked for, input ends or the hours run out" with scenarios {

@@ -1,3 +1,4 @@
+$ barn --seed 2 --quick
 WHAT THE BARN SAID BACK (seed 2)
 
 Dusk
@@ -22,6 +23,7 @@ Left, right, behind, again and the name of a thing work too.
 Enter lets her choose. "map" shows the barn, and "dawn" ends the night.
 
 It's 8:00. Where should she face? (Still to ask: n ne e se s sw w nw up down)
+> ne
 
 North-east: the milk churn, 2 wingbeats off
   North-east of me, the milk churn, close at hand,
@@ -34,6 +36,7 @@ North-east: the milk churn, 2 wingbeats off
   This way? You'll show me round? Oh, happy day!
 
 It's 8:15. Where should she face? (Still to ask: n e se s sw w nw up down)
+> e
 
 East: the bucket, 3 wingbeats off
   Now that the milk churn offers tours, I ought
@@ -46,6 +49,7 @@ East: the bucket, 3 wingbeats off
   A country seat! With lawns, no doubt, beyond.
 
 It's 8:30. Where should she face? (Still to ask: n se s sw w nw up down)
+> w
 
 West: the woodpile, 5 wingbeats off
   A little west, the woodpile, I recall,
@@ -59,12 +63,15 @@ West: the woodpile, 5 wingbeats off
 (If you can hear a missing word, type it. "hint" helps, and "tell" tells her.)
 
 It's 8:45. Where should she face? (Still to ask: n se s sw nw up down)
+> flue
 "Flue." You heard it too. One more, and you could tell her.
 
 It's 8:45. Where should she face? (Still to ask: n se s sw nw up down)
+> ember
 "Ember." You heard it too. Now "tell" her about the woodpile, or let her hope.
 
 It's 8:45. Where should she face? (Still to ask: n se s sw nw up down)
+> n
 
 North: the ladder, 6 wingbeats off
   Due north of me, the ladder, in repose,
@@ -77,12 +84,15 @@ North: the ladder, 6 wingbeats off
   He's lying down, and difficult to waken.
 
 It's 9:00. Where should she face? (Still to ask: se s sw nw up down)
+> taken
 "Taken." You heard it too. One more, and you could tell her.
 
 It's 9:00. Where should she face? (Still to ask: se s sw nw up down)
+> loan
 "Loan." You heard it too. Now "tell" her about the ladder, or let her hope.
 
 It's 9:00. Where should she face? (Still to ask: se s sw nw up down)
+> up
 
 Up: the barn owl, 7 wingbeats off
   Above my feet, the barn owl, says my chart,
@@ -95,12 +105,15 @@ Up: the barn owl, 7 wingbeats off
   No hoot at all. Her manners have improved.
 
 It's 9:15. Where should she face? (Still to ask: se s sw nw down)
+> spare
 "Spare." You heard it too. One more, and you could tell her.
 
 It's 9:15. Where should she face? (Still to ask: se s sw nw down)
+> moved
 "Moved." You heard it too. Now "tell" her about the barn owl, or let her hope.
 
 It's 9:15. Where should she face? (Still to ask: se s sw nw down)
+> tell w
 
 You tell her about the woodpile
   The woodpile's burnt? The oak, the ash, the beech?
@@ -109,6 +122,7 @@ You tell her about the woodpile
   That it was him. He always did his best.
 
 It's 9:30. Where should she face? (Still to ask: se s sw nw down)
+> tell her
 
 You tell her about the barn owl
   The barn owl's moved? She might have left a note.
@@ -117,6 +131,7 @@ You tell her about the barn owl
   One doesn't like to see a neighbour go.
 
 It's 9:45. Where should she face? (Still to ask: se s sw nw down)
+> tell ladder
 
 You tell her about the ladder
   The ladder's gone next door? Then that is that.
@@ -125,6 +140,7 @@ You tell her about the ladder
   But it was nice that someone leaned on things.
 
 It's 10:00. Where should she face? (Still to ask: se s sw nw down)
+> map
 
   nw tomcat?             n (ladder)           ne milk churn
    w (woodpile)            /\oo/\              e bucket
@@ -132,6 +148,7 @@ It's 10:00. Where should she face? (Still to ask: se s sw nw down)
   up (barn owl)       down puddle?
 
 It's 10:00. Where should she face? (Still to ask: se s sw nw down)
+> dawn
 
 (Missing words heard: 6 of 6. Things that she knows have gone: 3 of 3.)
 

@@ -1,3 +1,4 @@
+$ barn --seed 1 --quick
 WHAT THE BARN SAID BACK (seed 1)
 
 Dusk
@@ -22,6 +23,7 @@ Left, right, behind, again and the name of a thing work too.
 Enter lets her choose. "map" shows the barn, and "dawn" ends the night.
 
 It's 8:00. Where should she face? (Still to ask: n ne e se s sw w nw up down)
+> n
 
 North: the barrow, 5 wingbeats off
   Due north of me, the barrow, in repose,
@@ -34,6 +36,7 @@ North: the barrow, 5 wingbeats off
   De Vere! An ancient family, I hear.
 
 It's 8:15. Where should she face? (Still to ask: ne e se s sw w nw up down)
+> e
 
 East: the grindstone, 2 wingbeats off
   The barrow's nobly born! I can't keep still.
@@ -46,9 +49,11 @@ East: the grindstone, 2 wingbeats off
   Ay, there's the rub! You've joined a drama club!
 
 It's 8:30. Where should she face? (Still to ask: ne se s sw w nw up down)
+> e'er
 She begs your pardon. Try a direction, such as north, or "help".
 
 It's 8:30. Where should she face? (Still to ask: ne se s sw w nw up down)
+> 'ne'
 
 North-east: the tractor, 3 wingbeats off
   North-east of me, the tractor, says my chart,
@@ -62,15 +67,19 @@ North-east: the tractor, 3 wingbeats off
 (If you can hear a missing word, type it. "hint" helps, and "tell" tells her.)
 
 It's 8:45. Where should she face? (Still to ask: se s sw w nw up down)
+> e'er
 "Air." You heard it too. One more, and you could tell her.
 
 It's 8:45. Where should she face? (Still to ask: se s sw w nw up down)
+> E’er!
 "Air." You heard it too. One more, and you could tell her.
 
 It's 8:45. Where should she face? (Still to ask: se s sw w nw up down)
+> 'toad'
 "Towed." You heard it too. Now "tell" her about the tractor, or let her hope.
 
 It's 8:45. Where should she face? (Still to ask: se s sw w nw up down)
+> tell 'tractor'
 
 You tell her about the tractor
   The tractor's towed? Not driven? On a chain?
@@ -79,6 +88,7 @@ You tell her about the tractor
   I hope they let him steer, a little way.
 
 It's 9:00. Where should she face? (Still to ask: se s sw w nw up down)
+> dawn
 
 (Missing words heard: 2 of 2. Things that she knows have gone: 1 of 3.)
 

@@ -1,3 +1,4 @@
+$ barn --seed 2 --quick
 WHAT THE BARN SAID BACK (seed 2)
 
 Dusk
@@ -22,6 +23,7 @@ Left, right, behind, again and the name of a thing work too.
 Enter lets her choose. "map" shows the barn, and "dawn" ends the night.
 
 It's 8:00. Where should she face? (Still to ask: n ne e se s sw w nw up down)
+> ne
 
 North-east: the milk churn, 2 wingbeats off
   North-east of me, the milk churn, close at hand,
@@ -34,6 +36,7 @@ North-east: the milk churn, 2 wingbeats off
   This way? You'll show me round? Oh, happy day!
 
 It's 8:15. Where should she face? (Still to ask: n e se s sw w nw up down)
+> e
 
 East: the bucket, 3 wingbeats off
   Now that the milk churn offers tours, I ought
@@ -46,6 +49,7 @@ East: the bucket, 3 wingbeats off
   A country seat! With lawns, no doubt, beyond.
 
 It's 8:30. Where should she face? (Still to ask: n se s sw w nw up down)
+> w
 
 West: the woodpile, 5 wingbeats off
   A little west, the woodpile, I recall,
@@ -59,22 +63,27 @@ West: the woodpile, 5 wingbeats off
 (If you can hear a missing word, type it. "hint" helps, and "tell" tells her.)
 
 It's 8:45. Where should she face? (Still to ask: n se s sw nw up down)
+> flew
 "Flue." You heard it too. One more, and you could tell her.
 
 It's 8:45. Where should she face? (Still to ask: n se s sw nw up down)
+> hint about the woodpile
 
 The woodpile:
   Dear woodpile, what's become of you? Remember?  E____.
 (Face the woodpile for a new blank.)
 
 It's 8:45. Where should she face? (Still to ask: n se s sw nw up down)
+> ember
 "Ember." You heard it too. Now "tell" her about the woodpile, or let her hope.
 
 It's 8:45. Where should she face? (Still to ask: n se s sw nw up down)
+> hint w
 No blank is waiting at the woodpile.
 (Face the woodpile for a new blank.)
 
 It's 8:45. Where should she face? (Still to ask: n se s sw nw up down)
+> w
 
 West: the woodpile, 5 wingbeats off
   The woodpile's going up, or I mistook.
@@ -84,17 +93,21 @@ West: the woodpile, 5 wingbeats off
   He doesn't say. He's gone to join a choir.
 
 It's 9:00. Where should she face? (Still to ask: n se s sw nw up down)
+> Please, HINT: wood-pile!
 
 The woodpile:
   To what, this bitter year, did you aspire?  P___.
 
 It's 9:00. Where should she face? (Still to ask: n se s sw nw up down)
+> pyre
 "Pyre." You heard it too. Now "tell" her about the woodpile, or let her hope.
 
 It's 9:00. Where should she face? (Still to ask: n se s sw nw up down)
+> hint west
 No blank is waiting at the woodpile.
 
 It's 9:00. Where should she face? (Still to ask: n se s sw nw up down)
+> dawn
 
 (Missing words heard: 3 of 3. Things that she knows have gone: 0 of 3.)
 

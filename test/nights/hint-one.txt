@@ -1,3 +1,4 @@
+$ barn --seed 2 --quick
 WHAT THE BARN SAID BACK (seed 2)
 
 Dusk
@@ -22,6 +23,7 @@ Left, right, behind, again and the name of a thing work too.
 Enter lets her choose. "map" shows the barn, and "dawn" ends the night.
 
 It's 8:00. Where should she face? (Still to ask: n ne e se s sw w nw up down)
+> ne
 
 North-east: the milk churn, 2 wingbeats off
   North-east of me, the milk churn, close at hand,
@@ -34,6 +36,7 @@ North-east: the milk churn, 2 wingbeats off
   This way? You'll show me round? Oh, happy day!
 
 It's 8:15. Where should she face? (Still to ask: n e se s sw w nw up down)
+> e
 
 East: the bucket, 3 wingbeats off
   Now that the milk churn offers tours, I ought
@@ -46,6 +49,7 @@ East: the bucket, 3 wingbeats off
   A country seat! With lawns, no doubt, beyond.
 
 It's 8:30. Where should she face? (Still to ask: n se s sw w nw up down)
+> w
 
 West: the woodpile, 5 wingbeats off
   A little west, the woodpile, I recall,
@@ -59,6 +63,7 @@ West: the woodpile, 5 wingbeats off
 (If you can hear a missing word, type it. "hint" helps, and "tell" tells her.)
 
 It's 8:45. Where should she face? (Still to ask: n se s sw nw up down)
+> n
 
 North: the ladder, 6 wingbeats off
   Due north of me, the ladder, in repose,
@@ -71,6 +76,7 @@ North: the ladder, 6 wingbeats off
   He's lying down, and difficult to waken.
 
 It's 9:00. Where should she face? (Still to ask: se s sw nw up down)
+> hint woodpile
 
 The woodpile:
   Dear woodpile, what's become of you? Remember?  E____.
@@ -78,12 +84,14 @@ The woodpile:
 (Face the woodpile for a new blank.)
 
 It's 9:00. Where should she face? (Still to ask: se s sw nw up down)
+> hint n
 
 The ladder:
   What did the neighbour want, who came alone?  L___.
   Dear ladder, you are there? I'm not mistaken?  T____.
 
 It's 9:00. Where should she face? (Still to ask: se s sw nw up down)
+> hint
 
 The woodpile:
   Dear woodpile, what's become of you? Remember?  E____.
@@ -94,6 +102,7 @@ The ladder:
   Dear ladder, you are there? I'm not mistaken?  T____.
 
 It's 9:00. Where should she face? (Still to ask: se s sw nw up down)
+> dawn
 
 (Missing words heard: 0 of 4. Things that she knows have gone: 0 of 3.)
 

@@ -1,3 +1,4 @@
+$ barn --seed 5 --quick
 WHAT THE BARN SAID BACK (seed 5)
 
 Dusk
@@ -22,6 +23,7 @@ Left, right, behind, again and the name of a thing work too.
 Enter lets her choose. "map" shows the barn, and "dawn" ends the night.
 
 It's 8:00. Where should she face? (Still to ask: n ne e se s sw w nw up down)
+> ne
 
 North-east: the barrel, 5 wingbeats off
   North-east of me, the barrel, if I'm right,
@@ -34,6 +36,7 @@ North-east: the barrel, 5 wingbeats off
   A sail! You're going boating! Mind the gale.
 
 It's 8:15. Where should she face? (Still to ask: n e se s sw w nw up down)
+> se
 
 South-east: the organ, 4 wingbeats off
   They say the barrel owns a fleet. (I do.)
@@ -46,6 +49,7 @@ South-east: the organ, 4 wingbeats off
   You've grown! I thought so. Such a richer tone.
 
 It's 8:30. Where should she face? (Still to ask: n e s sw w nw up down)
+> up
 
 Up: the barn owl, 1 wingbeat off
   Above my feet, the barn owl, close at hand,
@@ -59,6 +63,7 @@ Up: the barn owl, 1 wingbeat off
 (If you can hear a missing word, type it. "hint" helps, and "tell" tells her.)
 
 It's 8:45. Where should she face? (Still to ask: n e s sw w nw down)
+> n
 
 North: the piglet, 2 wingbeats off
   Due north of me, the piglet, very nigh,
@@ -71,20 +76,24 @@ North: the piglet, 2 wingbeats off
   He doesn't hear. It's probably my fault.
 
 It's 9:00. Where should she face? (Still to ask: e s sw w nw down)
+> hint barn owl
 
 The barn owl:
   Dear barn owl, how's your perch? Now, don't despair.  S____.
   You wouldn't go? You'd stay with us, unmoved?  M____.
 
 It's 9:00. Where should she face? (Still to ask: e s sw w nw down)
+> spare
 "Spare." You heard it too. One more, and you could tell her.
 
 It's 9:00. Where should she face? (Still to ask: e s sw w nw down)
+> hint above
 
 The barn owl:
   You wouldn't go? You'd stay with us, unmoved?  M____.
 
 It's 9:00. Where should she face? (Still to ask: e s sw w nw down)
+> hint piglet
 
 The piglet:
   You've moved? Where to? I have a map; I'll mark it.  M_____.
@@ -92,6 +101,7 @@ The piglet:
 (Face the piglet for a new blank.)
 
 It's 9:00. Where should she face? (Still to ask: e s sw w nw down)
+> left
 
 North-west: the milk churn, 3 wingbeats off
   North-west of here, the milk churn, I believe,
@@ -104,6 +114,7 @@ North-west: the milk churn, 3 wingbeats off
   No doubt! It's all that people talk about.
 
 It's 9:15. Where should she face? (Still to ask: e s sw w down)
+> dawn
 
 (Missing words heard: 1 of 4. Things that she knows have gone: 0 of 3.)
 

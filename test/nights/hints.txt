@@ -1,3 +1,4 @@
+$ barn --seed 2 --quick
 WHAT THE BARN SAID BACK (seed 2)
 
 Dusk
@@ -22,18 +23,23 @@ Left, right, behind, again and the name of a thing work too.
 Enter lets her choose. "map" shows the barn, and "dawn" ends the night.
 
 It's 8:00. Where should she face? (Still to ask: n ne e se s sw w nw up down)
+> hint
 No blank is waiting for a word.
 
 It's 8:00. Where should she face? (Still to ask: n ne e se s sw w nw up down)
+> tell
 You have nothing to tell her.
 
 It's 8:00. Where should she face? (Still to ask: n ne e se s sw w nw up down)
+> tell w
 You have nothing to tell her.
 
 It's 8:00. Where should she face? (Still to ask: n ne e se s sw w nw up down)
+> tell ne
 You have nothing to tell her.
 
 It's 8:00. Where should she face? (Still to ask: n ne e se s sw w nw up down)
+> ne
 
 North-east: the milk churn, 2 wingbeats off
   North-east of me, the milk churn, close at hand,
@@ -46,6 +52,7 @@ North-east: the milk churn, 2 wingbeats off
   This way? You'll show me round? Oh, happy day!
 
 It's 8:15. Where should she face? (Still to ask: n e se s sw w nw up down)
+> e
 
 East: the bucket, 3 wingbeats off
   Now that the milk churn offers tours, I ought
@@ -58,6 +65,7 @@ East: the bucket, 3 wingbeats off
   A country seat! With lawns, no doubt, beyond.
 
 It's 8:30. Where should she face? (Still to ask: n se s sw w nw up down)
+> w
 
 West: the woodpile, 5 wingbeats off
   A little west, the woodpile, I recall,
@@ -71,38 +79,48 @@ West: the woodpile, 5 wingbeats off
 (If you can hear a missing word, type it. "hint" helps, and "tell" tells her.)
 
 It's 8:45. Where should she face? (Still to ask: n se s sw nw up down)
+> hint
 
 The woodpile:
   Dear woodpile, what's become of you? Remember?  E____.
   And which way did you leave? They say you flew.  F___.
 
 It's 8:45. Where should she face? (Still to ask: n se s sw nw up down)
+> flew
 "Flue." You heard it too. One more, and you could tell her.
 
 It's 8:45. Where should she face? (Still to ask: n se s sw nw up down)
+> flue
 "Flue." You heard it too. One more, and you could tell her.
 
 It's 8:45. Where should she face? (Still to ask: n se s sw nw up down)
+> tell
 You have nothing to tell her.
 
 It's 8:45. Where should she face? (Still to ask: n se s sw nw up down)
+> smoke
 That's no direction, and no missing word. Try "hint" or "help".
 
 It's 8:45. Where should she face? (Still to ask: n se s sw nw up down)
+> hint
 
 The woodpile:
   Dear woodpile, what's become of you? Remember?  E____.
 
 It's 8:45. Where should she face? (Still to ask: n se s sw nw up down)
+> ember
 "Ember." You heard it too. Now "tell" her about the woodpile, or let her hope.
 
 It's 8:45. Where should she face? (Still to ask: n se s sw nw up down)
+> smoke
 She begs your pardon. Try a direction, such as north, or "help".
 
 It's 8:45. Where should she face? (Still to ask: n se s sw nw up down)
+> hint
 No blank is waiting for a word.
 
 It's 8:45. Where should she face? (Still to ask: n se s sw nw up down)
+> help
 
 Type where she should face: n, ne, e, se, s, sw, w, nw, up or down.
 Left, right, behind, again and the name of a thing work too.
@@ -110,6 +128,7 @@ Enter lets her choose. "map" shows the barn, and "dawn" ends the night.
 (If you can hear a missing word, type it. "hint" helps, and "tell" tells her.)
 
 It's 8:45. Where should she face? (Still to ask: n se s sw nw up down)
+> dawn
 
 (Missing words heard: 2 of 2. Things that she knows have gone: 0 of 3.)
 

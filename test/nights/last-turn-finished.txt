@@ -1,3 +1,4 @@
+$ barn --seed 2 --quick
 WHAT THE BARN SAID BACK (seed 2)
 
 Dusk
@@ -22,6 +23,7 @@ Left, right, behind, again and the name of a thing work too.
 Enter lets her choose. "map" shows the barn, and "dawn" ends the night.
 
 It's 8:00. Where should she face? (Still to ask: n ne e se s sw w nw up down)
+>
 
 North-east: the milk churn, 2 wingbeats off
   North-east of me, the milk churn, close at hand,
@@ -34,6 +36,7 @@ North-east: the milk churn, 2 wingbeats off
   This way? You'll show me round? Oh, happy day!
 
 It's 8:15. Where should she face? (Still to ask: n e se s sw w nw up down)
+>
 
 East: the bucket, 3 wingbeats off
   Now that the milk churn offers tours, I ought
@@ -46,6 +49,7 @@ East: the bucket, 3 wingbeats off
   A country seat! With lawns, no doubt, beyond.
 
 It's 8:30. Where should she face? (Still to ask: n se s sw w nw up down)
+>
 
 South-east: the lantern, 4 wingbeats off
   South-east of here, the lantern, late last year,
@@ -58,6 +62,7 @@ South-east: the lantern, 4 wingbeats off
   A rattle! There's a baby! Tell the cattle!
 
 It's 8:45. Where should she face? (Still to ask: n s sw w nw up down)
+>
 
 South: the grindstone, 8 wingbeats off
   I hear the lantern paints in oils. Who knows
@@ -70,6 +75,7 @@ South: the grindstone, 8 wingbeats off
   You're being worn! A fashion has been born.
 
 It's 9:00. Where should she face? (Still to ask: n sw w nw up down)
+>
 
 South-west: the scarecrow, 9 wingbeats off
   South-west of me, the scarecrow, far away,
@@ -82,6 +88,7 @@ South-west: the scarecrow, 9 wingbeats off
   Lie down? You're overcome! And so was I.
 
 It's 9:15. Where should she face? (Still to ask: n w nw up down)
+>
 
 West: the woodpile, 5 wingbeats off
   A little west, the woodpile, I recall,
@@ -95,6 +102,7 @@ West: the woodpile, 5 wingbeats off
 (If you can hear a missing word, type it. "hint" helps, and "tell" tells her.)
 
 It's 9:30. Where should she face? (Still to ask: n nw up down)
+>
 
 North-west: the tomcat, 10 wingbeats off
   North-west of here, the tomcat, at the back,
@@ -107,6 +115,7 @@ North-west: the tomcat, 10 wingbeats off
   Yes, quite! You do agree with every bit.
 
 It's 9:45. Where should she face? (Still to ask: n up down)
+>
 
 Up: the barn owl, 7 wingbeats off
   Above my feet, the barn owl, in repose,
@@ -119,6 +128,7 @@ Up: the barn owl, 7 wingbeats off
   No hoot at all. Her manners have improved.
 
 It's 10:00. Where should she face? (Still to ask: n down)
+>
 
 Down: the puddle, 1 wingbeat off
   The grindstone's moving up. If that is so,
@@ -131,6 +141,7 @@ Down: the puddle, 1 wingbeat off
   A brooch! For me? And coming by the coach?
 
 It's 10:15. Where should she face? (Still to ask: n)
+>
 
 North: the ladder, 6 wingbeats off
   Due north of me, the ladder, says my chart,
@@ -143,12 +154,15 @@ North: the ladder, 6 wingbeats off
   He's gone to have a climb, all on his own.
 
 It's 10:30. Her map is finished. Press Enter for dawn, or ask something again.
+> ember
 "Ember." You heard it too. One more, and you could tell her.
 
 It's 10:30. Her map is finished. Press Enter for dawn, or ask something again.
+> flue
 "Flue." You heard it too. Now "tell" her about the woodpile, or let her hope.
 
 It's 10:30. Her map is finished. Press Enter for dawn, or ask something again.
+> e
 
 East: the bucket, 3 wingbeats off
   The bucket owns a lake, I'm proud to know.
@@ -161,6 +175,7 @@ East: the bucket, 3 wingbeats off
   You reign! Your Highness! Long may you remain.
 
 It's 10:45. Her map is finished. Press Enter for dawn, or ask something again.
+> e
 
 East: the bucket, 3 wingbeats off
   The bucket is a king. It told me so.
@@ -173,6 +188,7 @@ East: the bucket, 3 wingbeats off
   A hill! You're going up with Jack and Jill!
 
 It's 11:00. Her map is finished. Press Enter for dawn, or ask something again.
+> e
 
 East: the bucket, 3 wingbeats off
   I know the bucket's friends with Jill, but still
@@ -182,156 +198,182 @@ East: the bucket, 3 wingbeats off
   A leek! You're Welsh! I knew, to hear you speak.
 
 It's 11:15. Her map is finished. Press Enter for dawn, or ask something again.
+> e
 
 East: the bucket, 3 wingbeats off
   The bucket and myself have said our say.
   The bucket comes from Wales. Hip hip hooray!
 
 It's 11:30. Her map is finished. Press Enter for dawn, or ask something again.
+> e
 
 East: the bucket, 3 wingbeats off
   I've asked the bucket all a lady can.
   The bucket comes from Wales. It's on my plan.
 
 It's 11:45. Her map is finished. Press Enter for dawn, or ask something again.
+> e
 
 East: the bucket, 3 wingbeats off
   I pass the bucket with a how-d'you-do.
   The bucket comes from Wales. That's nothing new.
 
 It's 12:00. Her map is finished. Press Enter for dawn, or ask something again.
+> e
 
 East: the bucket, 3 wingbeats off
   I've asked the bucket all a lady can.
   The bucket comes from Wales. It's on my plan.
 
 It's 12:15. Her map is finished. Press Enter for dawn, or ask something again.
+> e
 
 East: the bucket, 3 wingbeats off
   The bucket and myself have said our say.
   The bucket comes from Wales. Hip hip hooray!
 
 It's 12:30. Her map is finished. Press Enter for dawn, or ask something again.
+> e
 
 East: the bucket, 3 wingbeats off
   I pass the bucket with a how-d'you-do.
   The bucket comes from Wales. That's nothing new.
 
 It's 12:45. Her map is finished. Press Enter for dawn, or ask something again.
+> e
 
 East: the bucket, 3 wingbeats off
   The bucket and myself have said our say.
   The bucket comes from Wales. Hip hip hooray!
 
 It's 1:00. Her map is finished. Press Enter for dawn, or ask something again.
+> e
 
 East: the bucket, 3 wingbeats off
   I've asked the bucket all a lady can.
   The bucket comes from Wales. It's on my plan.
 
 It's 1:15. Her map is finished. Press Enter for dawn, or ask something again.
+> e
 
 East: the bucket, 3 wingbeats off
   I pass the bucket with a how-d'you-do.
   The bucket comes from Wales. That's nothing new.
 
 It's 1:30. Her map is finished. Press Enter for dawn, or ask something again.
+> e
 
 East: the bucket, 3 wingbeats off
   I pass the bucket with a how-d'you-do.
   The bucket comes from Wales. That's nothing new.
 
 It's 1:45. Her map is finished. Press Enter for dawn, or ask something again.
+> e
 
 East: the bucket, 3 wingbeats off
   I've asked the bucket all a lady can.
   The bucket comes from Wales. It's on my plan.
 
 It's 2:00. Her map is finished. Press Enter for dawn, or ask something again.
+> e
 
 East: the bucket, 3 wingbeats off
   The bucket and myself have said our say.
   The bucket comes from Wales. Hip hip hooray!
 
 It's 2:15. Her map is finished. Press Enter for dawn, or ask something again.
+> e
 
 East: the bucket, 3 wingbeats off
   I pass the bucket with a how-d'you-do.
   The bucket comes from Wales. That's nothing new.
 
 It's 2:30. Her map is finished. Press Enter for dawn, or ask something again.
+> e
 
 East: the bucket, 3 wingbeats off
   I've asked the bucket all a lady can.
   The bucket comes from Wales. It's on my plan.
 
 It's 2:45. Her map is finished. Press Enter for dawn, or ask something again.
+> e
 
 East: the bucket, 3 wingbeats off
   The bucket and myself have said our say.
   The bucket comes from Wales. Hip hip hooray!
 
 It's 3:00. Her map is finished. Press Enter for dawn, or ask something again.
+> e
 
 East: the bucket, 3 wingbeats off
   I pass the bucket with a how-d'you-do.
   The bucket comes from Wales. That's nothing new.
 
 It's 3:15. Her map is finished. Press Enter for dawn, or ask something again.
+> e
 
 East: the bucket, 3 wingbeats off
   The bucket and myself have said our say.
   The bucket comes from Wales. Hip hip hooray!
 
 It's 3:30. Her map is finished. Press Enter for dawn, or ask something again.
+> e
 
 East: the bucket, 3 wingbeats off
   I've asked the bucket all a lady can.
   The bucket comes from Wales. It's on my plan.
 
 It's 3:45. Her map is finished. Press Enter for dawn, or ask something again.
+> e
 
 East: the bucket, 3 wingbeats off
   I pass the bucket with a how-d'you-do.
   The bucket comes from Wales. That's nothing new.
 
 It's 4:00. Her map is finished. Press Enter for dawn, or ask something again.
+> e
 
 East: the bucket, 3 wingbeats off
   The bucket and myself have said our say.
   The bucket comes from Wales. Hip hip hooray!
 
 It's 4:15. Her map is finished. Press Enter for dawn, or ask something again.
+> e
 
 East: the bucket, 3 wingbeats off
   I've asked the bucket all a lady can.
   The bucket comes from Wales. It's on my plan.
 
 It's 4:30. Her map is finished. Press Enter for dawn, or ask something again.
+> e
 
 East: the bucket, 3 wingbeats off
   I pass the bucket with a how-d'you-do.
   The bucket comes from Wales. That's nothing new.
 
 It's 4:45. Her map is finished. Press Enter for dawn, or ask something again.
+> e
 
 East: the bucket, 3 wingbeats off
   I've asked the bucket all a lady can.
   The bucket comes from Wales. It's on my plan.
 
 It's 5:00. Her map is finished. Press Enter for dawn, or ask something again.
+> e
 
 East: the bucket, 3 wingbeats off
   The bucket and myself have said our say.
   The bucket comes from Wales. Hip hip hooray!
 
 It's 5:15. Her map is finished. Press Enter for dawn, or ask something again.
+> e
 
 East: the bucket, 3 wingbeats off
   I pass the bucket with a how-d'you-do.
   The bucket comes from Wales. That's nothing new.
 
 It's 5:30. Her map is finished. Press Enter for dawn, or ask something again.
+> e
 
 East: the bucket, 3 wingbeats off
   The bucket and myself have said our say.
@@ -339,11 +381,13 @@ East: the bucket, 3 wingbeats off
 
 (There's time for just one more turn.)
 It's 5:45. Her map is finished. Press Enter for dawn, or ask something again.
+> hint w
 No blank is waiting at the woodpile.
 (Face the woodpile for a new blank.)
 
 (There's time for just one more turn.)
 It's 5:45. Her map is finished. Press Enter for dawn, or ask something again.
+> tell
 
 You tell her about the woodpile
   The woodpile's burnt? The oak, the ash, the beech?

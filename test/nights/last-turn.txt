@@ -1,3 +1,4 @@
+$ barn --seed 2 --quick
 WHAT THE BARN SAID BACK (seed 2)
 
 Dusk
@@ -22,6 +23,7 @@ Left, right, behind, again and the name of a thing work too.
 Enter lets her choose. "map" shows the barn, and "dawn" ends the night.
 
 It's 8:00. Where should she face? (Still to ask: n ne e se s sw w nw up down)
+> ne
 
 North-east: the milk churn, 2 wingbeats off
   North-east of me, the milk churn, close at hand,
@@ -34,6 +36,7 @@ North-east: the milk churn, 2 wingbeats off
   This way? You'll show me round? Oh, happy day!
 
 It's 8:15. Where should she face? (Still to ask: n e se s sw w nw up down)
+> e
 
 East: the bucket, 3 wingbeats off
   Now that the milk churn offers tours, I ought
@@ -46,6 +49,7 @@ East: the bucket, 3 wingbeats off
   A country seat! With lawns, no doubt, beyond.
 
 It's 8:30. Where should she face? (Still to ask: n se s sw w nw up down)
+> w
 
 West: the woodpile, 5 wingbeats off
   A little west, the woodpile, I recall,
@@ -59,6 +63,7 @@ West: the woodpile, 5 wingbeats off
 (If you can hear a missing word, type it. "hint" helps, and "tell" tells her.)
 
 It's 8:45. Where should she face? (Still to ask: n se s sw nw up down)
+> e
 
 East: the bucket, 3 wingbeats off
   The bucket owns a lake! One can't ignore
@@ -71,6 +76,7 @@ East: the bucket, 3 wingbeats off
   A hill! You're going up with Jack and Jill!
 
 It's 9:00. Where should she face? (Still to ask: n se s sw nw up down)
+> e
 
 East: the bucket, 3 wingbeats off
   The bucket's friends with Jill, I'm proud to know.
@@ -83,6 +89,7 @@ East: the bucket, 3 wingbeats off
   Quite whole! I thought so. There's a happy soul.
 
 It's 9:15. Where should she face? (Still to ask: n se s sw nw up down)
+> e
 
 East: the bucket, 3 wingbeats off
   The bucket's good as new. It told me so.
@@ -92,198 +99,231 @@ East: the bucket, 3 wingbeats off
   To blow a kiss! I know what that's about.
 
 It's 9:30. Where should she face? (Still to ask: n se s sw nw up down)
+> e
 
 East: the bucket, 3 wingbeats off
   I pass the bucket with a how-d'you-do.
   The bucket fancies me. That's nothing new.
 
 It's 9:45. Where should she face? (Still to ask: n se s sw nw up down)
+> e
 
 East: the bucket, 3 wingbeats off
   The bucket and myself have said our say.
   The bucket fancies me. Hip hip hooray!
 
 It's 10:00. Where should she face? (Still to ask: n se s sw nw up down)
+> e
 
 East: the bucket, 3 wingbeats off
   I've asked the bucket all a lady can.
   The bucket fancies me. It's on my plan.
 
 It's 10:15. Where should she face? (Still to ask: n se s sw nw up down)
+> e
 
 East: the bucket, 3 wingbeats off
   The bucket and myself have said our say.
   The bucket fancies me. Hip hip hooray!
 
 It's 10:30. Where should she face? (Still to ask: n se s sw nw up down)
+> e
 
 East: the bucket, 3 wingbeats off
   I pass the bucket with a how-d'you-do.
   The bucket fancies me. That's nothing new.
 
 It's 10:45. Where should she face? (Still to ask: n se s sw nw up down)
+> e
 
 East: the bucket, 3 wingbeats off
   I've asked the bucket all a lady can.
   The bucket fancies me. It's on my plan.
 
 It's 11:00. Where should she face? (Still to ask: n se s sw nw up down)
+> e
 
 East: the bucket, 3 wingbeats off
   The bucket and myself have said our say.
   The bucket fancies me. Hip hip hooray!
 
 It's 11:15. Where should she face? (Still to ask: n se s sw nw up down)
+> e
 
 East: the bucket, 3 wingbeats off
   I've asked the bucket all a lady can.
   The bucket fancies me. It's on my plan.
 
 It's 11:30. Where should she face? (Still to ask: n se s sw nw up down)
+> e
 
 East: the bucket, 3 wingbeats off
   I pass the bucket with a how-d'you-do.
   The bucket fancies me. That's nothing new.
 
 It's 11:45. Where should she face? (Still to ask: n se s sw nw up down)
+> e
 
 East: the bucket, 3 wingbeats off
   I've asked the bucket all a lady can.
   The bucket fancies me. It's on my plan.
 
 It's 12:00. Where should she face? (Still to ask: n se s sw nw up down)
+> e
 
 East: the bucket, 3 wingbeats off
   The bucket and myself have said our say.
   The bucket fancies me. Hip hip hooray!
 
 It's 12:15. Where should she face? (Still to ask: n se s sw nw up down)
+> e
 
 East: the bucket, 3 wingbeats off
   I pass the bucket with a how-d'you-do.
   The bucket fancies me. That's nothing new.
 
 It's 12:30. Where should she face? (Still to ask: n se s sw nw up down)
+> e
 
 East: the bucket, 3 wingbeats off
   I pass the bucket with a how-d'you-do.
   The bucket fancies me. That's nothing new.
 
 It's 12:45. Where should she face? (Still to ask: n se s sw nw up down)
+> e
 
 East: the bucket, 3 wingbeats off
   The bucket and myself have said our say.
   The bucket fancies me. Hip hip hooray!
 
 It's 1:00. Where should she face? (Still to ask: n se s sw nw up down)
+> e
 
 East: the bucket, 3 wingbeats off
   I've asked the bucket all a lady can.
   The bucket fancies me. It's on my plan.
 
 It's 1:15. Where should she face? (Still to ask: n se s sw nw up down)
+> e
 
 East: the bucket, 3 wingbeats off
   I've asked the bucket all a lady can.
   The bucket fancies me. It's on my plan.
 
 It's 1:30. Where should she face? (Still to ask: n se s sw nw up down)
+> e
 
 East: the bucket, 3 wingbeats off
   I pass the bucket with a how-d'you-do.
   The bucket fancies me. That's nothing new.
 
 It's 1:45. Where should she face? (Still to ask: n se s sw nw up down)
+> e
 
 East: the bucket, 3 wingbeats off
   The bucket and myself have said our say.
   The bucket fancies me. Hip hip hooray!
 
 It's 2:00. Where should she face? (Still to ask: n se s sw nw up down)
+> e
 
 East: the bucket, 3 wingbeats off
   I've asked the bucket all a lady can.
   The bucket fancies me. It's on my plan.
 
 It's 2:15. Where should she face? (Still to ask: n se s sw nw up down)
+> e
 
 East: the bucket, 3 wingbeats off
   The bucket and myself have said our say.
   The bucket fancies me. Hip hip hooray!
 
 It's 2:30. Where should she face? (Still to ask: n se s sw nw up down)
+> e
 
 East: the bucket, 3 wingbeats off
   I pass the bucket with a how-d'you-do.
   The bucket fancies me. That's nothing new.
 
 It's 2:45. Where should she face? (Still to ask: n se s sw nw up down)
+> e
 
 East: the bucket, 3 wingbeats off
   The bucket and myself have said our say.
   The bucket fancies me. Hip hip hooray!
 
 It's 3:00. Where should she face? (Still to ask: n se s sw nw up down)
+> e
 
 East: the bucket, 3 wingbeats off
   I pass the bucket with a how-d'you-do.
   The bucket fancies me. That's nothing new.
 
 It's 3:15. Where should she face? (Still to ask: n se s sw nw up down)
+> e
 
 East: the bucket, 3 wingbeats off
   I've asked the bucket all a lady can.
   The bucket fancies me. It's on my plan.
 
 It's 3:30. Where should she face? (Still to ask: n se s sw nw up down)
+> e
 
 East: the bucket, 3 wingbeats off
   The bucket and myself have said our say.
   The bucket fancies me. Hip hip hooray!
 
 It's 3:45. Where should she face? (Still to ask: n se s sw nw up down)
+> e
 
 East: the bucket, 3 wingbeats off
   I've asked the bucket all a lady can.
   The bucket fancies me. It's on my plan.
 
 It's 4:00. Where should she face? (Still to ask: n se s sw nw up down)
+> e
 
 East: the bucket, 3 wingbeats off
   I pass the bucket with a how-d'you-do.
   The bucket fancies me. That's nothing new.
 
 It's 4:15. Where should she face? (Still to ask: n se s sw nw up down)
+> e
 
 East: the bucket, 3 wingbeats off
   I've asked the bucket all a lady can.
   The bucket fancies me. It's on my plan.
 
 It's 4:30. Where should she face? (Still to ask: n se s sw nw up down)
+> e
 
 East: the bucket, 3 wingbeats off
   The bucket and myself have said our say.
   The bucket fancies me. Hip hip hooray!
 
 It's 4:45. Where should she face? (Still to ask: n se s sw nw up down)
+> e
 
 East: the bucket, 3 wingbeats off
   I pass the bucket with a how-d'you-do.
   The bucket fancies me. That's nothing new.
 
 It's 5:00. Where should she face? (Still to ask: n se s sw nw up down)
+> e
 
 East: the bucket, 3 wingbeats off
   I've asked the bucket all a lady can.
   The bucket fancies me. It's on my plan.
 
 It's 5:15. Where should she face? (Still to ask: n se s sw nw up down)
+> e
 
 East: the bucket, 3 wingbeats off
   I pass the bucket with a how-d'you-do.
   The bucket fancies me. That's nothing new.
 
 It's 5:30. Where should she face? (Still to ask: n se s sw nw up down)
+> e
 
 East: the bucket, 3 wingbeats off
   The bucket and myself have said our say.
@@ -291,6 +331,7 @@ East: the bucket, 3 wingbeats off
 
 (There's time for just one more turn.)
 It's 5:45. Where should she face? (Still to ask: n se s sw nw up down)
+> hint w
 
 The woodpile:
   Dear woodpile, what's become of you? Remember?  E____.
@@ -299,6 +340,7 @@ The woodpile:
 
 (There's time for just one more turn.)
 It's 5:45. Where should she face? (Still to ask: n se s sw nw up down)
+> w
 
 West: the woodpile, 5 wingbeats off
   The woodpile's going up. That must be why.

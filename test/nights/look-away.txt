@@ -1,3 +1,4 @@
+$ barn --seed 1 --quick
 WHAT THE BARN SAID BACK (seed 1)
 
 Dusk
@@ -22,6 +23,7 @@ Left, right, behind, again and the name of a thing work too.
 Enter lets her choose. "map" shows the barn, and "dawn" ends the night.
 
 It's 8:00. Where should she face? (Still to ask: n ne e se s sw w nw up down)
+> n
 
 North: the barrow, 5 wingbeats off
   Due north of me, the barrow, in repose,
@@ -34,6 +36,7 @@ North: the barrow, 5 wingbeats off
   De Vere! An ancient family, I hear.
 
 It's 8:15. Where should she face? (Still to ask: ne e se s sw w nw up down)
+> e
 
 East: the grindstone, 2 wingbeats off
   The barrow's nobly born! I can't keep still.
@@ -46,6 +49,7 @@ East: the grindstone, 2 wingbeats off
   Ay, there's the rub! You've joined a drama club!
 
 It's 8:30. Where should she face? (Still to ask: ne se s sw w nw up down)
+> up
 
 Up: the swallow, 8 wingbeats off
   Above my feet, the swallow, says my chart,
@@ -59,6 +63,7 @@ Up: the swallow, 8 wingbeats off
 (If you can hear a missing word, type it. "hint" helps, and "tell" tells her.)
 
 It's 8:45. Where should she face? (Still to ask: ne se s sw w nw down)
+> up
 
 Up: the swallow, 8 wingbeats off
   The swallow's due in May, or I mistook.
@@ -68,6 +73,7 @@ Up: the swallow, 8 wingbeats off
   No word. She likes a little time alone.
 
 It's 9:00. Where should she face? (Still to ask: ne se s sw w nw down)
+> se
 
 South-east: the sheepdog, 9 wingbeats off
   South-east of here, the sheepdog, far away,
@@ -80,6 +86,7 @@ South-east: the sheepdog, 9 wingbeats off
   He's out. He always was a dreadful rover.
 
 It's 9:15. Where should she face? (Still to ask: ne s sw w nw down)
+> se
 
 South-east: the sheepdog, 9 wingbeats off
   The sheepdog's on a walk. That must be why.
@@ -89,15 +96,19 @@ South-east: the sheepdog, 9 wingbeats off
   He's run ahead. He's just around the bend.
 
 It's 9:30. Where should she face? (Still to ask: ne s sw w nw down)
+> look away
 That's no direction, and no missing word. Try "hint" or "help".
 
 It's 9:30. Where should she face? (Still to ask: ne s sw w nw down)
+> turn over
 That's no direction, and no missing word. Try "hint" or "help".
 
 It's 9:30. Where should she face? (Still to ask: ne s sw w nw down)
+> go away
 That's no direction, and no missing word. Try "hint" or "help".
 
 It's 9:30. Where should she face? (Still to ask: ne s sw w nw down)
+> hint
 
 The swallow:
   What are you, dear, when all I hear is mist?  M_____.
@@ -110,12 +121,15 @@ The sheepdog:
   What have you come to, now, my good old friend?  E__.
 
 It's 9:30. Where should she face? (Still to ask: ne s sw w nw down)
+> the end
 "End." You heard it too. One more, and you could tell her.
 
 It's 9:30. Where should she face? (Still to ask: ne s sw w nw down)
+> away please
 "Away." You heard it too. One more, and you could tell her.
 
 It's 9:30. Where should she face? (Still to ask: ne s sw w nw down)
+> go west
 
 West: the oilskin, 7 wingbeats off
   A little west, the oilskin, I recall,
@@ -128,6 +142,7 @@ West: the oilskin, 7 wingbeats off
   Not so, but more so! That is good to know.
 
 It's 9:45. Where should she face? (Still to ask: ne s sw nw down)
+> turn left
 
 South-west: the pitchfork, 6 wingbeats off
   The grindstone quotes the Bard, and so, of course,
@@ -140,6 +155,7 @@ South-west: the pitchfork, 6 wingbeats off
   A toff! I knew. One look was quite enough.
 
 It's 10:00. Where should she face? (Still to ask: ne s nw down)
+> dawn
 
 (Missing words heard: 2 of 6. Things that she knows have gone: 0 of 3.)
 

@@ -1,3 +1,4 @@
+$ barn --seed 194 --quick
 WHAT THE BARN SAID BACK (seed 194)
 
 Dusk
@@ -22,6 +23,7 @@ Left, right, behind, again and the name of a thing work too.
 Enter lets her choose. "map" shows the barn, and "dawn" ends the night.
 
 It's 8:00. Where should she face? (Still to ask: n ne e se s sw w nw up down)
+> nw
 
 North-west: the tractor, 2 wingbeats off
   North-west of here, the tractor, close at hand,
@@ -34,6 +36,7 @@ North-west: the tractor, 2 wingbeats off
   A shipwreck! You're a sailor, I suspect.
 
 It's 8:15. Where should she face? (Still to ask: n ne e se s sw w up down)
+> sw
 
 South-west: the mirror, 5 wingbeats off
   I hear the tractor's newly shod. Who knows
@@ -46,6 +49,7 @@ South-west: the mirror, 5 wingbeats off
   It's plain I am! Oh, stop, you'll make me vain.
 
 It's 8:30. Where should she face? (Still to ask: n ne e se s w up down)
+> dawn
 
 Dawn: her map
   The slates go grey. I hang, and clear my nose,

@@ -1,3 +1,4 @@
+$ barn --seed 2 --quick
 WHAT THE BARN SAID BACK (seed 2)
 
 Dusk
@@ -22,9 +23,11 @@ Left, right, behind, again and the name of a thing work too.
 Enter lets her choose. "map" shows the barn, and "dawn" ends the night.
 
 It's 8:00. Where should she face? (Still to ask: n ne e se s sw w nw up down)
+> tell ?
 She begs your pardon. Try a direction, such as north, or "help".
 
 It's 8:00. Where should she face? (Still to ask: n ne e se s sw w nw up down)
+> ne
 
 North-east: the milk churn, 2 wingbeats off
   North-east of me, the milk churn, close at hand,
@@ -37,6 +40,7 @@ North-east: the milk churn, 2 wingbeats off
   This way? You'll show me round? Oh, happy day!
 
 It's 8:15. Where should she face? (Still to ask: n e se s sw w nw up down)
+> e
 
 East: the bucket, 3 wingbeats off
   Now that the milk churn offers tours, I ought
@@ -49,6 +53,7 @@ East: the bucket, 3 wingbeats off
   A country seat! With lawns, no doubt, beyond.
 
 It's 8:30. Where should she face? (Still to ask: n se s sw w nw up down)
+> n
 
 North: the ladder, 6 wingbeats off
   Due north of me, the ladder, I recall,
@@ -62,6 +67,7 @@ North: the ladder, 6 wingbeats off
 (If you can hear a missing word, type it. "hint" helps, and "tell" tells her.)
 
 It's 8:45. Where should she face? (Still to ask: se s sw w nw up down)
+> w
 
 West: the woodpile, 5 wingbeats off
   A little west, the woodpile, in repose,
@@ -74,33 +80,43 @@ West: the woodpile, 5 wingbeats off
   He's rising in the world. I always knew.
 
 It's 9:00. Where should she face? (Still to ask: se s sw nw up down)
+> loan
 "Loan." You heard it too. One more, and you could tell her.
 
 It's 9:00. Where should she face? (Still to ask: se s sw nw up down)
+> taken
 "Taken." You heard it too. Now "tell" her about the ladder, or let her hope.
 
 It's 9:00. Where should she face? (Still to ask: se s sw nw up down)
+> ember
 "Ember." You heard it too. One more, and you could tell her.
 
 It's 9:00. Where should she face? (Still to ask: se s sw nw up down)
+> flue?
 "Flue." You heard it too. Now "tell" her about the woodpile, or let her hope.
 
 It's 9:00. Where should she face? (Still to ask: se s sw nw up down)
+> tell ?
 She begs your pardon. Try a direction, such as north, or "help".
 
 It's 9:00. Where should she face? (Still to ask: se s sw nw up down)
+> tell 🪜
 She begs your pardon. Try a direction, such as north, or "help".
 
 It's 9:00. Where should she face? (Still to ask: se s sw nw up down)
+> tell ↑
 She begs your pardon. Try a direction, such as north, or "help".
 
 It's 9:00. Where should she face? (Still to ask: se s sw nw up down)
+> tell ^
 She begs your pardon. Try a direction, such as north, or "help".
 
 It's 9:00. Where should she face? (Still to ask: se s sw nw up down)
+> tell w?
 She begs your pardon. Try a direction, such as north, or "help".
 
 It's 9:00. Where should she face? (Still to ask: se s sw nw up down)
+> "tell"
 
 You tell her about the woodpile
   The woodpile's burnt? The oak, the ash, the beech?
@@ -109,6 +125,7 @@ You tell her about the woodpile
   That it was him. He always did his best.
 
 It's 9:15. Where should she face? (Still to ask: se s sw nw up down)
+> Tell her: ‘ladder’.
 
 You tell her about the ladder
   The ladder's gone next door? Then that is that.
@@ -117,6 +134,7 @@ You tell her about the ladder
   But it was nice that someone leaned on things.
 
 It's 9:30. Where should she face? (Still to ask: se s sw nw up down)
+> dawn
 
 (Missing words heard: 4 of 4. Things that she knows have gone: 2 of 3.)
 

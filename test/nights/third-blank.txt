@@ -1,3 +1,4 @@
+$ barn --seed 2 --quick
 WHAT THE BARN SAID BACK (seed 2)
 
 Dusk
@@ -22,6 +23,7 @@ Left, right, behind, again and the name of a thing work too.
 Enter lets her choose. "map" shows the barn, and "dawn" ends the night.
 
 It's 8:00. Where should she face? (Still to ask: n ne e se s sw w nw up down)
+> ne
 
 North-east: the milk churn, 2 wingbeats off
   North-east of me, the milk churn, close at hand,
@@ -34,6 +36,7 @@ North-east: the milk churn, 2 wingbeats off
   This way? You'll show me round? Oh, happy day!
 
 It's 8:15. Where should she face? (Still to ask: n e se s sw w nw up down)
+> e
 
 East: the bucket, 3 wingbeats off
   Now that the milk churn offers tours, I ought
@@ -46,6 +49,7 @@ East: the bucket, 3 wingbeats off
   A country seat! With lawns, no doubt, beyond.
 
 It's 8:30. Where should she face? (Still to ask: n se s sw w nw up down)
+> w
 
 West: the woodpile, 5 wingbeats off
   A little west, the woodpile, I recall,
@@ -59,6 +63,7 @@ West: the woodpile, 5 wingbeats off
 (If you can hear a missing word, type it. "hint" helps, and "tell" tells her.)
 
 It's 8:45. Where should she face? (Still to ask: n se s sw nw up down)
+> n
 
 North: the ladder, 6 wingbeats off
   Due north of me, the ladder, in repose,
@@ -71,6 +76,7 @@ North: the ladder, 6 wingbeats off
   He's lying down, and difficult to waken.
 
 It's 9:00. Where should she face? (Still to ask: se s sw nw up down)
+> w
 
 West: the woodpile, 5 wingbeats off
   The woodpile's going up, or I mistook.
@@ -80,9 +86,11 @@ West: the woodpile, 5 wingbeats off
   He doesn't say. He's gone to join a choir.
 
 It's 9:15. Where should she face? (Still to ask: se s sw nw up down)
+> loan
 "Loan." You heard it too. One more, and you could tell her.
 
 It's 9:15. Where should she face? (Still to ask: se s sw nw up down)
+> hint
 
 The woodpile:
   Dear woodpile, what's become of you? Remember?  E____.
@@ -93,15 +101,19 @@ The ladder:
   Dear ladder, you are there? I'm not mistaken?  T____.
 
 It's 9:15. Where should she face? (Still to ask: se s sw nw up down)
+> taken
 "Taken." You heard it too. Now "tell" her about the ladder, or let her hope.
 
 It's 9:15. Where should she face? (Still to ask: se s sw nw up down)
+> ember
 "Ember." You heard it too. One more, and you could tell her.
 
 It's 9:15. Where should she face? (Still to ask: se s sw nw up down)
+> pyre
 "Pyre." You heard it too. Now "tell" her about the woodpile, or let her hope.
 
 It's 9:15. Where should she face? (Still to ask: se s sw nw up down)
+> tell
 
 You tell her about the woodpile
   The woodpile's burnt? The oak, the ash, the beech?
@@ -110,15 +122,19 @@ You tell her about the woodpile
   That it was him. He always did his best.
 
 It's 9:30. Where should she face? (Still to ask: se s sw nw up down)
+> flue
 "Flue." You heard it too.
 
 It's 9:30. Where should she face? (Still to ask: se s sw nw up down)
+> hint
 No blank is waiting for a word.
 
 It's 9:30. Where should she face? (Still to ask: se s sw nw up down)
+> tell barn owl
 You have nothing to tell her.
 
 It's 9:30. Where should she face? (Still to ask: se s sw nw up down)
+> dawn
 
 (Missing words heard: 5 of 5. Things that she knows have gone: 1 of 3.)
 

@@ -1,3 +1,4 @@
+$ barn --seed 5 --quick
 WHAT THE BARN SAID BACK (seed 5)
 
 Dusk
@@ -22,6 +23,7 @@ Left, right, behind, again and the name of a thing work too.
 Enter lets her choose. "map" shows the barn, and "dawn" ends the night.
 
 It's 8:00. Where should she face? (Still to ask: n ne e se s sw w nw up down)
+> ne
 
 North-east: the barrel, 5 wingbeats off
   North-east of me, the barrel, if I'm right,
@@ -34,6 +36,7 @@ North-east: the barrel, 5 wingbeats off
   A sail! You're going boating! Mind the gale.
 
 It's 8:15. Where should she face? (Still to ask: n e se s sw w nw up down)
+> se
 
 South-east: the organ, 4 wingbeats off
   They say the barrel owns a fleet. (I do.)
@@ -46,6 +49,7 @@ South-east: the organ, 4 wingbeats off
   You've grown! I thought so. Such a richer tone.
 
 It's 8:30. Where should she face? (Still to ask: n e s sw w nw up down)
+> up
 
 Up: the barn owl, 1 wingbeat off
   Above my feet, the barn owl, close at hand,
@@ -59,6 +63,7 @@ Up: the barn owl, 1 wingbeat off
 (If you can hear a missing word, type it. "hint" helps, and "tell" tells her.)
 
 It's 8:45. Where should she face? (Still to ask: n e s sw w nw down)
+> n
 
 North: the piglet, 2 wingbeats off
   Due north of me, the piglet, very nigh,
@@ -71,15 +76,19 @@ North: the piglet, 2 wingbeats off
   He doesn't hear. It's probably my fault.
 
 It's 9:00. Where should she face? (Still to ask: e s sw w nw down)
+> go to market
 That's no direction, and no missing word. Try "hint" or "help".
 
 It's 9:00. Where should she face? (Still to ask: e s sw w nw down)
+> to market
 "Market." You heard it too. One more, and you could tell her.
 
 It's 9:00. Where should she face? (Still to ask: e s sw w nw down)
+> 'salt'
 "Salt." You heard it too. Now "tell" her about the piglet, or let her hope.
 
 It's 9:00. Where should she face? (Still to ask: e s sw w nw down)
+> tell her please
 
 You tell her about the piglet
   The piglet's bacon? Streaky, do you mean?
@@ -88,6 +97,7 @@ You tell her about the piglet
   He'd had a bath. They'd even brushed him down.
 
 It's 9:15. Where should she face? (Still to ask: e s sw w nw down)
+> dawn
 
 (Missing words heard: 2 of 4. Things that she knows have gone: 1 of 3.)
 

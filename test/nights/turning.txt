@@ -1,3 +1,4 @@
+$ barn --seed 7 --quick
 WHAT THE BARN SAID BACK (seed 7)
 
 Dusk
@@ -22,6 +23,7 @@ Left, right, behind, again and the name of a thing work too.
 Enter lets her choose. "map" shows the barn, and "dawn" ends the night.
 
 It's 8:00. Where should she face? (Still to ask: n ne e se s sw w nw up down)
+> n
 
 North: the anvil, 7 wingbeats off
   Due north of me, the anvil, if I'm right,
@@ -34,6 +36,7 @@ North: the anvil, 7 wingbeats off
   A dance! With you? Then let the waltz commence!
 
 It's 8:15. Where should she face? (Still to ask: ne e se s sw w nw up down)
+> e
 
 East: the oilskin, 9 wingbeats off
   Towards the east, the oilskin, far away,
@@ -46,6 +49,7 @@ East: the oilskin, 9 wingbeats off
   The oaks have heard? They are such nosy folks.
 
 It's 8:30. Where should she face? (Still to ask: ne se s sw w nw up down)
+> w
 
 West: the woodpile, 5 wingbeats off
   A little west, the woodpile, says my chart,
@@ -59,15 +63,19 @@ West: the woodpile, 5 wingbeats off
 (If you can hear a missing word, type it. "hint" helps, and "tell" tells her.)
 
 It's 8:45. Where should she face? (Still to ask: ne se s sw nw up down)
+> ember
 That's no direction, and no missing word. Try "hint" or "help".
 
 It's 8:45. Where should she face? (Still to ask: ne se s sw nw up down)
+> flue
 "Flue." You heard it too. One more, and you could tell her.
 
 It's 8:45. Where should she face? (Still to ask: ne se s sw nw up down)
+> pyre
 "Pyre." You heard it too. Now "tell" her about the woodpile, or let her hope.
 
 It's 8:45. Where should she face? (Still to ask: ne se s sw nw up down)
+> nw
 
 North-west: the ladder, 2 wingbeats off
   North-west of here, the ladder, very nigh,
@@ -80,12 +88,15 @@ North-west: the ladder, 2 wingbeats off
   He's gone to have a climb, all on his own.
 
 It's 9:00. Where should she face? (Still to ask: ne se s sw up down)
+> loan
 "Loan." You heard it too. One more, and you could tell her.
 
 It's 9:00. Where should she face? (Still to ask: ne se s sw up down)
+> taken
 "Taken." You heard it too. Now "tell" her about the ladder, or let her hope.
 
 It's 9:00. Where should she face? (Still to ask: ne se s sw up down)
+> tell woodpile
 
 You tell her about the woodpile
   The woodpile's burnt? The oak, the ash, the beech?
@@ -94,12 +105,14 @@ You tell her about the woodpile
   That it was him. He always did his best.
 
 It's 9:15. Where should she face? (Still to ask: ne se s sw up down)
+> left
 
 West: the woodpile, 5 wingbeats off
   A little west, the woodpile isn't there.
   I dip a wing, politely, to the air.
 
 It's 9:30. Where should she face? (Still to ask: ne se s sw up down)
+> dawn
 
 (Missing words heard: 4 of 4. Things that she knows have gone: 1 of 3.)
 

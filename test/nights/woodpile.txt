@@ -1,3 +1,4 @@
+$ barn --seed 2 --quick
 WHAT THE BARN SAID BACK (seed 2)
 
 Dusk
@@ -22,6 +23,7 @@ Left, right, behind, again and the name of a thing work too.
 Enter lets her choose. "map" shows the barn, and "dawn" ends the night.
 
 It's 8:00. Where should she face? (Still to ask: n ne e se s sw w nw up down)
+> ne
 
 North-east: the milk churn, 2 wingbeats off
   North-east of me, the milk churn, close at hand,
@@ -34,6 +36,7 @@ North-east: the milk churn, 2 wingbeats off
   This way? You'll show me round? Oh, happy day!
 
 It's 8:15. Where should she face? (Still to ask: n e se s sw w nw up down)
+> e
 
 East: the bucket, 3 wingbeats off
   Now that the milk churn offers tours, I ought
@@ -46,6 +49,7 @@ East: the bucket, 3 wingbeats off
   A country seat! With lawns, no doubt, beyond.
 
 It's 8:30. Where should she face? (Still to ask: n se s sw w nw up down)
+> w
 
 West: the woodpile, 5 wingbeats off
   A little west, the woodpile, I recall,
@@ -59,12 +63,15 @@ West: the woodpile, 5 wingbeats off
 (If you can hear a missing word, type it. "hint" helps, and "tell" tells her.)
 
 It's 8:45. Where should she face? (Still to ask: n se s sw nw up down)
+> flue
 "Flue." You heard it too. One more, and you could tell her.
 
 It's 8:45. Where should she face? (Still to ask: n se s sw nw up down)
+> ember
 "Ember." You heard it too. Now "tell" her about the woodpile, or let her hope.
 
 It's 8:45. Where should she face? (Still to ask: n se s sw nw up down)
+> tell her about the woodpile
 
 You tell her about the woodpile
   The woodpile's burnt? The oak, the ash, the beech?
@@ -73,6 +80,7 @@ You tell her about the woodpile
   That it was him. He always did his best.
 
 It's 9:00. Where should she face? (Still to ask: n se s sw nw up down)
+> map
 
   nw tomcat?             n ladder?            ne milk churn
    w (woodpile)            /\oo/\              e bucket
@@ -80,21 +88,26 @@ It's 9:00. Where should she face? (Still to ask: n se s sw nw up down)
   up barn owl?        down puddle?
 
 It's 9:00. Where should she face? (Still to ask: n se s sw nw up down)
+> w
 
 West: the woodpile, 5 wingbeats off
   A little west, the woodpile isn't there.
   I dip a wing, politely, to the air.
 
 It's 9:15. Where should she face? (Still to ask: n se s sw nw up down)
+> tell w
 You have nothing to tell her.
 
 It's 9:15. Where should she face? (Still to ask: n se s sw nw up down)
+> flue
 "Flue." You heard it too.
 
 It's 9:15. Where should she face? (Still to ask: n se s sw nw up down)
+> pyre
 She begs your pardon. Try a direction, such as north, or "help".
 
 It's 9:15. Where should she face? (Still to ask: n se s sw nw up down)
+> dawn
 
 (Missing words heard: 2 of 2. Things that she knows have gone: 1 of 3.)
 
