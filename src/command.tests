@@ -1,5 +1,6 @@
 import ./lexicon
-import ./stock { Pair }
+import ./samples { all_blanks, played, round_the_barn, seeds_with_everything, type_words }
+import ./stock
 
 test "a direction can be spelled in the usual ways" {
   typed =
@@ -27,9 +28,7 @@ test "turns go from the last compass point that she faced" {
 }
 
 test "an empty line carries on from the last thing that she faced" {
-  var night = Night(1)
-  for direction in [Direction.down, :down, :west] { night.face(direction) }
-  expect parse("", night) == :face(:northwest)
+  expect parse("", played(1, [:down, :down, :west])) == :face(:northwest)
 }
 
 test "an empty line takes her round the whole barn, and then to dawn" (seed: Int) {
@@ -58,31 +57,14 @@ test "a missing word is recognised once its blank has been left" {
   expect gone.pairs().any(pair => parse(pair.echo, night) is :missing_word(_))
 }
 
-// Returns nights at dusk whose barns have every thing between them, and every blank.
-fn nights_with_everything() -> List<Night> {
-  var nights = List<Night>(), unmet = Set.of(stock.things.flat_map(thing => thing.all_pairs()))
-  for seed in 0..1000 {
-    night = Night(seed)
-    pairs = night.barn.spots.flat_map(spot => copy spot.pairs())
-    if not pairs.any(pair => unmet.has(pair)) { continue }
-    unmet.retain(pair => not pairs.has(pair))
-    nights.push(night)
-  }
-
-  expect unmet.is_empty()
-  nights
-}
-
-fn all_blanks() -> List<Pair> { stock.things.flat_map(thing => thing.blanks) }
-
 // A word that meant anything before its blank, in any barn, would be a command as well.
 test "each spelling of a blank means nothing until it's shown, and is an answer from then on" {
   blanks = all_blanks()
   var answered = Set<Text>()
-  for dusk in nights_with_everything() {
-    var night = copy dusk
-    for turn in 0..30 {
-      night.face(Direction.all[turn % 10])
+  for seed in seeds_with_everything() {
+    var night = Night(seed)
+    for direction in round_the_barn() {
+      night.face(direction)
       for blank in blanks {
         is_shown = night.script.lines.has(:verse(blank.call))
         for word in blank.spellings() {
@@ -102,28 +84,16 @@ test "each spelling of a blank means nothing until it's shown, and is an answer 
   expect answered.size == blanks.size
 }
 
-// Returns nights that have shown every blank between them, each with those that it adds.
-fn nights_with_blanks_shown() -> List<(Night, List<Echo>)> {
-  var nights = List<(Night, List<Echo>)>(), met = Set<Pair>()
-  for seed in 0..1000 {
-    var night = Night(seed)
-    blanks = night.barn.spots.filter(spot => spot.is_gone).flat_map(spot => spot.thing.blanks)
-    if blanks.all(blank => met.has(blank)) { continue }
-    for turn in 0..30 { night.face(Direction.all[turn % 10]) }
-
-    added: List<Echo> =
-      night.script.blanks().filter(blank => not met.has(blank.pair)).map(blank => copy blank)
-    met.extend(added.map(blank => blank.pair))
-    nights.push((night, added))
-    if met.size == all_blanks().size { return nights }
-  }
-
-  panic("each blank comes up in some barn")
+// Returns nights that have shown every blank between them.
+fn finished_nights() -> List<Night> {
+  nights = seeds_with_everything().map(seed => played(seed, round_the_barn()))
+  expect all_blanks().all(blank => nights.any(night => night.script.lines.has(:verse(blank.call))))
+  nights
 }
 
 test "each spelling of a shown blank counts in any quotation marks, and with either apostrophe" {
-  for (night, blanks) in nights_with_blanks_shown() {
-    for blank in blanks {
+  for night in finished_nights() {
+    for blank in night.script.blanks() {
       for word in blank.pair.spellings() {
         curly = word.replace("'", "’")
         for typed in ["'{word}'", "\"{word}\"", "‘{word}’", "“{word}”", "{curly}", "'{curly}'"] {
@@ -135,8 +105,8 @@ test "each spelling of a shown blank counts in any quotation marks, and with eit
 }
 
 test "no spelling of a blank counts beside a word that sends her somewhere, but other filler is fine" {
-  for (night, blanks) in nights_with_blanks_shown() {
-    for blank in blanks {
+  for night in finished_nights() {
+    for blank in night.script.blanks() {
       for word in blank.pair.spellings() {
         for order in ["ask", "Face", "GO", "look", "turn"] {
           for typed in ["{order} {word}", "{word} {order}", "please {order} to the '{word}'"] {
@@ -159,10 +129,7 @@ const sounds_file: Str = embed "../verse/sounds.txt"
 test "a word is an answer if it sounds just like a blank that's been shown, and not otherwise" {
   entries = lexicon.entries(sounds_file).flat_map(line => line.words().list())
   heard = Map.of(entries, entry => (Text(entry.cut('=').0), stock.words.sound(entry.cut('=').0)))
-  for dusk in nights_with_everything() {
-    var night = copy dusk
-    for turn in 0..30 { night.face(Direction.all[turn % 10]) }
-
+  for night in finished_nights() {
     shown = all_blanks().filter(blank => night.script.lines.has(:verse(blank.call)))
     answers = heard.keys().filter(word => parse(word, night) is :missing_word(_))
     expect answers == heard.keys().filter(word => shown.any(blank => blank.sound == heard[word]))
@@ -200,13 +167,8 @@ test "she overlooks no control key, digit, accent or letter of a European alphab
 
 // In this barn the woodpile (w) and the ladder (n) have gone, and each has shown two blanks.
 fn after_answering(words: [Str]) -> Night {
-  var night = Night(2)
-  for direction in [Direction.northeast, :east, :west, :north] { night.face(direction) }
-  for word in words {
-    :missing_word(blank) = parse(word, night) else panic("its blank has been shown")
-    night.answer(blank)
-  }
-
+  var night = played(2, [:northeast, :east, :west, :north])
+  type_words(edit night, words)
   night
 }
 
@@ -253,8 +215,7 @@ test "until a word is answered, tell is refused alike for what's there and what 
   seed: Int,
   turns: List<Direction>,
 ) {
-  var night = Night(seed)
-  for direction in turns { night.face(direction) }
+  night = played(seed, turns)
   for spot in night.barn.spots {
     for subject in [spot.direction.title, spot.direction.short, "her about the {spot.thing.name}"] {
       expect parse("tell {subject}", night) == :nothing_to_tell

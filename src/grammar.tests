@@ -1,5 +1,6 @@
 import ./barn { Direction }
 import ./prosody
+import ./samples { all_mistakes, all_pairs }
 import ./stock
 
 // Returns all that a template can become, with its slots still to fill.
@@ -22,10 +23,6 @@ fn expansions(template: Str) -> List<Text> {
 }
 
 const sentence_ends = ascii_set(".!?/")
-
-fn all_mistakes() -> List<Text> {
-  stock.things.flat_map(thing => thing.all_pairs().filter_map(pair => pair.mistake))
-}
 
 // `rhythms` has one of the texts for each way in which they're stressed.
 data Fillings { texts: List<Text>, rhythms: List<Text> }
@@ -162,13 +159,8 @@ test "every other rule is a fragment that some rule uses" {
 
 // The proof that she only repeats her own mistakes is about the slots.
 test "no mistake is written into the verse itself" {
-  pairs = stock.dusk
-    + stock.gossip
-    + stock.dawn
-    + stock.dawn_told
-    + stock.things.flat_map(thing => thing.all_pairs())
   lines = rules.keys().flat_map(name => expansions("\{{name}}"))
-    + pairs.flat_map(pair => [pair.call, pair.hope])
+    + all_pairs().flat_map(pair => [pair.call, pair.hope])
     + stock.things.flat_map(thing => thing.map + ["the {thing.name} {thing.was}"])
     + stock.things.flat_map(thing => thing.told + thing.truth)
   text = lines.join("\n").lower_ascii()

@@ -4,6 +4,7 @@ import tasks
 import server/scenarios { run_command, start_command }
 import ./barn { Barn, Direction, Spot }
 import ./prosody
+import ./samples
 import ./stock { Pair }
 
 fn with_barn(scene: fn()) { scenarios.run(main, autostart: false, scene) }
@@ -173,7 +174,7 @@ test "what's printed keeps the rules, whatever is typed" (seed: Int, typed: Sess
 }
 
 test "what's printed keeps the rules through the longest night" with scenarios {
-  rounds = List.filled_by(45, turn => Typed.direction(Direction.all[turn % 10]))
+  rounds = samples.round_the_barn(45).map(direction => Typed.direction(direction))
   with_barn(() => {
     for seed in -5..5 { check_night(seed, rounds) }
   })

@@ -1,11 +1,6 @@
 import ./prosody
+import ./samples { all_mistakes, all_pairs, played, round_the_barn }
 import ./script { Line }
-
-fn played(seed: Int, turns: [Direction]) -> Night {
-  var night = Night(seed)
-  for direction in turns { night.face(direction) }
-  night
-}
 
 // Returns the lines that one more turn adds.
 fn next_verse(edit night: Night, direction: Direction) -> List<Line> {
@@ -83,15 +78,13 @@ test "a thing answers until it has said all that it can, and then she lets it be
 // Returns the mistakes, out of the whole stock, that these lines repeat.
 fn mistakes_in(lines: [Line]) -> List<Text> {
   text = spoken(lines).join("\n").lower_ascii()
-  all_mistakes = stock.things.flat_map(thing => thing.all_pairs().filter_map(pair => pair.mistake))
-  all_mistakes.filter(mistake => text.contains(mistake.lower_ascii()))
+  all_mistakes().filter(mistake => text.contains(mistake.lower_ascii()))
 }
 
 // Returns the mistakes that the calls in these lines lead to.
 fn mistakes_made(lines: [Line]) -> List<Text> {
   calls = spoken(lines)
-  pairs = stock.things.flat_map(thing => thing.all_pairs().filter(pair => calls.has(pair.call)))
-  pairs.filter_map(pair => pair.mistake)
+  all_pairs().filter(pair => calls.has(pair.call)).filter_map(pair => pair.mistake)
 }
 
 test "each verse after the first repeats a mistake, and only one that she has made" (
@@ -158,9 +151,9 @@ test "the night runs from eight until six" {
 // Generated nights are mostly short, so they seldom use a thing up or tangle two mistakes.
 test "the longest night still scans, and repeats only mistakes that she has made" {
   var night = Night(each(0..10))
-  for turn in 0..40 {
+  for turn, direction in round_the_barn(40) {
     made = mistakes_made(night.script.lines)
-    repeated = mistakes_in(next_verse(edit night, Direction.all[turn % 10]))
+    repeated = mistakes_in(next_verse(edit night, direction))
     expect repeated.all(mistake => made.has(mistake))
     if turn >= 20 { expect not repeated.is_empty() }
   }
@@ -199,7 +192,7 @@ test "she remembers each thing as it was, and calls it near or far only if it is
 
 test "she never speaks of a thing that has gone as if it had answered, nor the other way round" {
   // The second round is for those that she was too shy to ask.
-  var night = played(each(0..20), Direction.all[..] + Direction.all[..])
+  var night = played(each(0..20), round_the_barn(20))
   spots = copy night.barn.spots
   for spot in spots {
     couplet = spoken(next_verse(edit night, spot.direction))[..2]
@@ -233,8 +226,7 @@ test "once she's told, she never calls to a thing or repeats a mistake about it,
   night.tell(gone.direction)
   expect spoken(night.script.lines[start..]) == gone.thing.told
 
-  for turn in 0..36 {
-    direction = Direction.all[turn % 10]
+  for direction in round_the_barn(36) {
     is_first_silence = night.barn.spot(direction).is_gone and night.unasked().has(direction)
     verse = next_verse(edit night, direction)
     expect mistakes_in(verse).is_empty() == (direction == gone.direction or is_first_silence)

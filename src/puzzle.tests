@@ -1,17 +1,8 @@
-fn played(seed: Int, turns: [Direction]) -> Night {
-  var night = Night(seed)
-  for direction in turns { night.face(direction) }
-  night
-}
-
-fn type_word(edit night: Night, word: Str) {
-  :missing_word(blank) = command.parse(word, night) else panic("its blank has been shown")
-  night.answer(blank)
-}
+import ./samples { played, type_words }
 
 test "a hint groups the unanswered blanks by thing, in the order first shown" {
   var night = played(2, [:northeast, :east, :west, :north, :west])
-  type_word(edit night, "loan")
+  type_words(edit night, ["loan"])
   expect hint(night) == """
 
     The woodpile:
@@ -23,11 +14,11 @@ test "a hint groups the unanswered blanks by thing, in the order first shown" {
       Dear ladder, you are there? I'm not mistaken?  T____.
     """
 
-  for word in ["ember", "flue"] { type_word(edit night, word) }
+  type_words(edit night, ["ember", "flue"])
   expect hint(night).lines().filter(line => line.starts_with("The "))
     == ["The woodpile:", "The ladder:"]
 
-  type_word(edit night, "pyre")
+  type_words(edit night, ["pyre"])
   expect hint(night) == "\nThe ladder:\n  Dear ladder, you are there? I'm not mistaken?  T____."
 }
 
@@ -48,11 +39,11 @@ test "a hint about one thing is its part of the list, or says that it has none" 
   var night = played(2, [:northeast, :east, :west, :north])
   expect hint_about(night, :northeast) == "No blank is waiting at the milk churn."
 
-  type_word(edit night, "loan")
+  type_words(edit night, ["loan"])
   expect hint_about(night, :north)
     == "\nThe ladder:\n  Dear ladder, you are there? I'm not mistaken?  T____."
 
-  type_word(edit night, "taken")
+  type_words(edit night, ["taken"])
   expect hint_about(night, :north) == "No blank is waiting at the ladder."
 }
 
@@ -62,7 +53,7 @@ test "a hint points to a third blank, until it's shown or she's told" {
   var night = played(2, [:northeast, :east, :west])
   expect hint_about(night, :west).ends_with("They say you flew.  F___.\n{pointer}")
 
-  for word in ["ember", "flue"] { type_word(edit night, word) }
+  type_words(edit night, ["ember", "flue"])
   expect hint_about(night, :west) == "{nothing}\n{pointer}"
 
   var told = copy night

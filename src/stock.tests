@@ -1,12 +1,10 @@
+import ./samples { all_blanks, all_mistakes, all_pairs }
+
 const trust = "Dear tractor, are you something I can trust?"
 const robust = "A Russian! So polite, and so robust."
 
 fn pair(call: Str, echo: Str, hope: Str) -> Pair {
   parse_pair(paragraphs("call {call}\nconfess {echo}\nhope {hope}")[0])
-}
-
-fn all_pairs() -> List<Pair> {
-  dusk + gossip + dawn + dawn_told + things.flat_map(thing => thing.all_pairs())
 }
 
 test "the tractor answers as the spec says" {
@@ -74,7 +72,7 @@ test "a blank has at least the other spellings that the owner asked for" {
     Sold: soled; Towed: toad, toed
     """
 
-  blanks = things.flat_map(thing => thing.blanks)
+  blanks = all_blanks()
   for entry in wanted.split(';') {
     (word, some(others)) = entry.trim().cut_text(": ") else panic("each entry has a colon")
     blank = blanks.first_where(pair => pair.echo == "{word}.") else panic("{word} is a blank")
@@ -90,7 +88,7 @@ test "another spelling is refused unless it has just the same sound" {
 }
 
 test "gossip scans, rhymes and is echoed, whichever mistake it passes on" {
-  for mistake in all_pairs().filter_map(pair => pair.mistake) {
+  for mistake in all_mistakes() {
     for pair in gossip {
       line = pair.line(Map.of_pairs([("mistake", mistake)]))
       expect line == "T{mistake[1..]}{pair.call}"
@@ -189,7 +187,7 @@ test "a thing that can be there has enough to say for three visits, in more than
 }
 
 test "each answer leads to a mistake of its own, about that thing" {
-  mistakes = all_pairs().filter_map(pair => pair.mistake)
+  mistakes = all_mistakes()
   expect Set.of(mistakes).size == mistakes.size
   for thing in things {
     for pair in thing.all_pairs() {
@@ -238,7 +236,7 @@ fn leans_on_has(clause: Str) -> Bool {
 }
 
 test "no mistake takes the beat from a heavy word and gives it to has" {
-  expect all_pairs().filter_map(pair => pair.mistake).filter(leans_on_has) == []
+  expect all_mistakes().filter(leans_on_has) == []
 }
 
 test "the tractor is newly shod, and the mirror is like a cat" {
