@@ -239,7 +239,8 @@ test "no mistake takes the beat from a heavy word and gives it to has" {
   expect all_mistakes().filter(leans_on_has) == []
 }
 
-test "the tractor is newly shod, and the mirror is like a cat" {
+// These two were judged by ear.
+test "a mistake is worded so that it scans with no special emphasis" {
   mistakes = Map.of(all_pairs(), pair => (Text(pair.echo), pair.mistake))
   expect mistakes["Tired."] == "the tractor's newly shod"
   expect mistakes["Nine."] == "the mirror's like a cat"
