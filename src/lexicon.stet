@@ -117,7 +117,7 @@ spec fn plain_byte(byte: u8) -> u8 {
 }
 
 // Returns a line's words in lower case, without punctuation. A hyphen parts two words.
-pub fn spellings(line: Str) -> List<Text> {
+pub fn split_words(line: Str) -> List<Text> {
   claim result.map(word => word.bytes) == words_in(line)
 
   var letters = ""
@@ -152,7 +152,7 @@ pub fn Lexicon.closing_sound(self, line: Str) -> Sound {
   claim result.bytes == @sound_of(words_in(line))
 
   var closing = ""
-  for at, spelling in reverse spellings(line) {
+  for at, spelling in reverse split_words(line) {
     invariant @sound_of(words_in(line)) == @sound_of(words_in(line)[..at]) + closing.bytes
 
     sound = @words.get(spelling)?.sound else break
@@ -169,7 +169,7 @@ pub fn Lexicon.sound(self, phrase: Str) -> Sound {
   }
 
   var whole = ""
-  for at, spelling in spellings(phrase) {
+  for at, spelling in split_words(phrase) {
     invariant @can_say(words_in(phrase)[..at]) and whole.bytes == @sound_of(words_in(phrase)[..at])
 
     whole += @word(spelling).sound else fail LexiconError.unknown_word(spelling)

@@ -6,7 +6,8 @@ fn sample() -> Lexicon {
   )
 }
 
-expect spellings("\"Dear tractor,\" I'm north-east!") == ["dear", "tractor", "i'm", "north", "east"]
+expect split_words("\"Dear tractor,\" I'm north-east!")
+  == ["dear", "tractor", "i'm", "north", "east"]
 
 test "a word's syllables and stress come from its sound or its shape" {
   expect sample().word("correct") == Word { syllables: 2, stressed: 1, sound: "kərɛkt" }

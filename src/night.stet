@@ -150,7 +150,7 @@ fn Night.visit(edit self, spot: Spot) {
   var slots = slots_for(spot)
   memory = memory_rule(spot.distance)
   beliefs = @beliefs()
-  var rumours = beliefs.map(mistake => mistake.clause)
+  rumours = beliefs.map(mistake => mistake.clause)
   if rumours.is_empty() or spot.is_gone {
     @compose(memory, slots)
     @question_twice(spot)
@@ -167,9 +167,9 @@ fn Night.visit(edit self, spot: Spot) {
   }
 
   subject = beliefs.first_where(mistake => mistake.clause == rumour)?.about
-  rumours = beliefs.filter(mistake => mistake.about != subject).map(mistake => mistake.clause)
-  is_tangled = rumours.size >= mistakes_to_tangle and @rng.chance(0.5)
-  if is_tangled { slots["other"] = @composer.pick(rumours) }
+  unrelated = beliefs.filter(mistake => mistake.about != subject).map(mistake => mistake.clause)
+  is_tangled = unrelated.size >= mistakes_to_tangle and @rng.chance(0.5)
+  if is_tangled { slots["other"] = @composer.pick(unrelated) }
   @compose(if is_tangled { "tangle" } else { "news" }, slots)
   @question_twice(spot)
 }

@@ -31,7 +31,7 @@ pub data Syllable {
 pub fn syllables_of(words: Lexicon, line: Str) -> List<Syllable> {
   var syllables = List<Syllable>()
   for phrase in line.split_in(pauses) {
-    for spelling in lexicon.spellings(phrase) {
+    for spelling in lexicon.split_words(phrase) {
       word = words.word(spelling)
       for index in 0..word.syllables {
         weight = if index == word.stressed { word.weight } else { :light }

@@ -20,7 +20,7 @@ spec fn is_trail(byte: u8) -> Bool { byte is ' ' | '.' }
 spec fn column(line: [u8]) -> Int { line.find_where(byte => not is_trail(byte)) else line.size }
 
 // A blank is as long as the missing word, and keeps its full stop.
-fn answer(echo: Echo) -> Text {
+fn echo_text(echo: Echo) -> Text {
   claim result.size > 0 and not is_trail(result[0])
 
   if echo.is_blank() {
@@ -48,7 +48,7 @@ pub fn text(line: Line) -> Text {
     :heading(heading) => heading
     :aside(aside) => "({aside})"
     :verse(verse) => margin + verse
-    :echo(echo) => "{trail(echo.distance)}  {answer(echo)}"
+    :echo(echo) => "{trail(echo.distance)}  {echo_text(echo)}"
     :gap => ""
   }
 }

@@ -16,10 +16,10 @@ const spellings_file: Str = embed "../verse/spellings.txt"
 const thing_files: [(Str, Str)] = embed "../verse/things/"
 
 pub const words = Lexicon(sounds_file, stresses_file, weights_file)
-pub const dusk: Answers = parse_pairs(dusk_file, is_gossip: false)
-pub const gossip: Answers = parse_pairs(gossip_file, is_gossip: true)
-pub const dawn: Answers = parse_pairs(dawn_file, is_gossip: false)
-pub const dawn_told: Answers = parse_pairs(dawn_told_file, is_gossip: false)
+pub const dusk: HeardPairs = parse_pairs(dusk_file, is_gossip: false)
+pub const gossip: HeardPairs = parse_pairs(gossip_file, is_gossip: true)
+pub const dawn: HeardPairs = parse_pairs(dawn_file, is_gossip: false)
+pub const dawn_told: HeardPairs = parse_pairs(dawn_told_file, is_gossip: false)
 pub const things: List<Thing> = thing_files.map(((_, text)) => parse_thing(text))
 const other_spellings = parse_spellings(spellings_file)
 
@@ -100,7 +100,8 @@ pub fn Pair.spellings(self) -> List<Spelling> {
   [Spelling(@echo)] + (other_spellings.get(@sound) else [])
 }
 
-pub type Answers = List<Pair> where it.all(pair => pair.mood != :missing)
+// Pairs whose echoes are heard, and never left blank.
+pub type HeardPairs = List<Pair> where it.all(pair => pair.mood != :missing)
 
 // A thing is called after dusk, when it's too late for the greeting.
 pub type Replies = List<Pair> where it.all(pair => pair.mood != :missing and not pair.is_greeting())
@@ -175,7 +176,7 @@ fn parse_pair(paragraph: Paragraph, is_gossip: Bool = false) -> Pair {
 }
 
 // Reads what the barn itself says, or any thing that is there, so none of it can be a blank.
-fn parse_pairs(text: Str, is_gossip: Bool) -> Answers {
+fn parse_pairs(text: Str, is_gossip: Bool) -> HeardPairs {
   pairs = paragraphs(text).map(paragraph => parse_pair(paragraph, is_gossip))
   if pairs.first_where(pair => pair.mood == :missing) is some(blank) {
     fail StockError.misplaced(blank.call)

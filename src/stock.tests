@@ -154,8 +154,8 @@ test "a thing that can be gone has two blanks, and she never says the missing wo
   for thing in things {
     expect thing.blanks.size >= 2 or (thing.blanks.is_empty() and not thing.pairs.is_empty())
     for pair in thing.blanks {
-      said = lexicon.spellings("{pair.hope} {pair.mistake else ""}")
-      expect not said.has(lexicon.spellings(pair.echo).join(" "))
+      said = lexicon.split_words("{pair.hope} {pair.mistake else ""}")
+      expect not said.has(lexicon.split_words(pair.echo).join(" "))
     }
   }
 }
@@ -172,9 +172,9 @@ test "each of the thirteen things that can go has its own news and its own true 
 // Two answers are enough to tell her, so a third blank may still be waiting when she speaks.
 test "her lines about a thing with a third blank give none of its words away" {
   for thing in things.filter(thing => thing.blanks.size > 2) {
-    said = " {lexicon.spellings((thing.told + thing.truth).join(" ")).join(" ")} "
+    said = " {lexicon.split_words((thing.told + thing.truth).join(" ")).join(" ")} "
     answers = thing.blanks.flat_map(blank => blank.spellings())
-    expect answers.filter(word => said.contains(" {lexicon.spellings(word).join(" ")} ")) == []
+    expect answers.filter(word => said.contains(" {lexicon.split_words(word).join(" ")} ")) == []
   }
 }
 

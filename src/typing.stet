@@ -18,7 +18,7 @@ spec fn letter_or_space(byte: u8) -> u8 {
 pub fn words(line: Str) -> List<Text> {
   claim result.map(word => word.bytes) == words_in(line)
 
-  lexicon.spellings(line.replace("'", " "))
+  lexicon.split_words(line.replace("'", " "))
 }
 
 pub fn is_order(line: Str) -> Bool { words(line).any(word => orders.has(word)) }
