@@ -31,7 +31,9 @@ fn repertoire(thing: Thing, is_gone: Bool) -> [Pair] {
 // Returns what she can call here.
 pub fn Spot.pairs(self) -> [Pair] { repertoire(@thing, @is_gone) }
 
-pub type Barn { pub readonly spots: List<Spot> } where spots.size == spot_count
+// The spots are in the order of their directions.
+pub type Barn { pub readonly spots: List<Spot> }
+  where spots.size == spot_count and every at in 0..spots.size { Int(spots[at].direction) == at }
   // No two things are equally far.
   claim every far: Int { @spots.count(spot => spot.distance == far) <= 1 }
 
@@ -77,31 +79,4 @@ fn fits(thing: Thing, direction: Direction, is_gone: Bool) -> Bool {
 
 pub fn Barn.spot(self, direction: Direction) -> read Spot { @spots[Int(direction)] }
 
-// Returns the spot that an echo has come from.
-pub fn Barn.spot_at(self, distance: Distance) -> read Spot {
-  @spots.first_where(spot => spot.distance == distance) else panic("each distance has a thing")
-}
-
-pub spec fn Barn.is_gone_at(self, distance: Int) -> Bool {
-  every spot in @spots {
-    if spot.distance == distance { spot.is_gone }
-  }
-}
-
-// Whether a blank from this spot could only be taken to mean that the right thing has gone.
-pub spec fn Barn.agrees_with(self, spot: Spot) -> Bool {
-  not spot.is_gone or @is_gone_at(spot.distance)
-}
-
-pub proof fn Barn.agrees_with_its_own(self, at: Int) {
-  require 0 <= at < @spots.size
-  claim @agrees_with(@spots[at])
-
-  spec far: Int = Int(@spots[at].distance)
-
-  // No spot before it is equally far.
-  prove @spots[..at].count(spot => spot.distance == far) == 0
-
-  // Nor is any after it.
-  prove @spots[at + 1..].count(spot => spot.distance == far) == 0
-}
+pub spec fn Barn.has(self, spot: Spot) -> Bool { identical(@spots[Int(spot.direction)], spot) }

@@ -86,7 +86,7 @@ fn telling(subject: [Text], night: Night) -> Command {
   }
 
   candidates: List<Direction> = if subject.is_empty() {
-    night.answered.map(blank => night.barn.spot_at(blank.distance).direction)
+    night.answered.filter_map(blank => blank.source)
   } else {
     [subject_direction(subject, night) else return :unknown]
   }

@@ -101,7 +101,7 @@ fn play(seed: Int, is_quick: Bool) {
   while not night.is_over() {
     Console.print("\n{chart.prompt(night)}")
     performed = night.script.lines.size
-    was_invited = night.has_shown_blank()
+    was_invited = night.script.has_blank()
     match read_command(edit input, night) {
       :face(direction) => night.face(direction)
       :tell(direction) => night.tell(direction)
@@ -119,7 +119,7 @@ fn play(seed: Int, is_quick: Bool) {
     }
 
     perform(night.script.lines[performed..], is_quick)
-    if night.has_shown_blank() and not was_invited and not night.is_over() {
+    if night.script.has_blank() and not was_invited and not night.is_over() {
       Console.print(puzzle.invitation)
     }
   }

@@ -44,12 +44,16 @@ pub type Night {
 
   // Blanks come only from what has gone, so she's never told that of a thing that's there.
   claim every echo in @script.echoes() {
-    if echo.is_blank() { @barn.is_gone_at(echo.distance) }
+    if echo.is_blank() {
+      echo.source is some(direction)
+        and @barn.spots[Int(direction)].is_gone
+        and @barn.spots[Int(direction)].distance == echo.distance
+    }
   }
   claim every direction in @told { @barn.spots[Int(direction)].is_gone }
 
 spec fn Night.answers_about(self, direction: Direction) -> Int {
-  @answered.count(blank => blank.distance == @barn.spots[Int(direction)].distance)
+  @answered.count(blank => blank.source == direction)
 }
 
 // Whether she has made this mistake about a thing that she hasn't been told about.
@@ -62,14 +66,22 @@ spec fn Night.stands_by(self, slots: Slots) -> Bool {
     and (if slots.get("other") is some(other) { @believes(other) })
 }
 
-// Whether this is `before` with more verse after it, whose echoes all come from this far away, and
-// are all blanks or all heard.
-spec fn Night.follows(self, before: Night, distance: Int, is_blank: Bool) -> Bool {
+// Whether this is `before` with more verse after it, whose echoes all come from this source and
+// this far away, and are all blanks or all heard.
+spec fn Night.follows(
+  self,
+  before: Night,
+  source: Direction?,
+  distance: Int,
+  is_blank: Bool,
+) -> Bool {
   identical(@barn, before.barn)
     and before.script.lines.is_prefix_of(@script.lines)
     and before.script.echoes().is_prefix_of(@script.echoes())
     and every at in before.script.echoes().size..@script.echoes().size {
-      @script.echoes()[at].distance == distance and @script.echoes()[at].is_blank() == is_blank
+      @script.echoes()[at].source == source
+        and @script.echoes()[at].distance == distance
+        and @script.echoes()[at].is_blank() == is_blank
     }
 }
 
@@ -83,7 +95,7 @@ spec fn Night.can_hear(self, spot: Spot) -> Bool {
 // echo comes from where the thing belongs, and there's one at least if it has any left. It's one of
 // the thing's own, or gossip, and never another thing's.
 spec fn Night.has_called_to(self, spot: Spot, before: Night) -> Bool {
-  @follows(before, spot.distance, is_blank: spot.is_gone)
+  @follows(before, spot.direction, spot.distance, is_blank: spot.is_gone)
     and (not before.can_hear(spot) or @script.echoes().size > before.script.echoes().size)
     and every echo in @script.echoes()[before.script.echoes().size..] {
       spot.pairs().has(echo.pair) or stock.gossip.has(echo.pair)
@@ -106,8 +118,8 @@ pub fn Night.new(seed: Int) -> Night {
   night.script.begin("Dusk")
   night.compose("dusk", Map())
   prove night.script.echoes() == []
-  first = night.ask(stock.dusk, barn_distance, none)
-  _ = night.ask(stock.dusk, barn_distance, first)
+  first = night.ask(stock.dusk, source: none, previous: none)
+  _ = night.ask(stock.dusk, source: none, previous: first)
   night
 }
 
@@ -125,7 +137,6 @@ pub fn Night.face(edit self, direction: Direction) {
   }
 
   spot = copy @barn.spot(direction)
-  proof @barn.agrees_with_its_own(Int(direction))
   @faced.push(direction)
   @script.begin(heading(spot))
   if @told.has(direction) {
@@ -144,7 +155,7 @@ pub fn Night.face(edit self, direction: Direction) {
 // she doesn't gossip where a thing has gone, since that verse needs her memory of it and its
 // silence.
 fn Night.visit(edit self, spot: Spot) {
-  proved require @barn.agrees_with(spot)
+  proved require @barn.has(spot)
   claim @has_called_to(spot, old self)
 
   var slots = slots_for(spot)
@@ -162,7 +173,7 @@ fn Night.visit(edit self, spot: Spot) {
   if @composer.pick(["gossip", "news"]) == "gossip" {
     @compose(memory, slots)
     first = @question(spot)
-    _ = @ask(stock.gossip, spot.distance, first, slots)
+    _ = @ask(stock.gossip, spot.direction, first, slots)
     return
   }
 
@@ -181,7 +192,7 @@ table memory_rule(distance: Distance) -> Str {
 }
 
 fn Night.revisit(edit self, spot: Spot, mistake: Str) {
-  proved require @barn.agrees_with(spot)
+  proved require @barn.has(spot)
   proved require @script.has_led_to(mistake) and @believes(mistake)
   claim @has_called_to(spot, old self)
 
@@ -190,10 +201,6 @@ fn Night.revisit(edit self, spot: Spot, mistake: Str) {
   rule = if @is_spent(spot) { "spent" } else { "again" }
   @compose(if spot.is_gone { "{rule}-gone" } else { rule }, slots)
   @question_twice(spot)
-}
-
-pub fn Night.has_shown_blank(self) -> Bool {
-  @script.lines.any(line => line is :echo(echo) and echo.is_blank())
 }
 
 // Whether the thing in this direction has shown a blank, and facing it would show another. To say
@@ -205,10 +212,9 @@ pub fn Night.has_another_blank(self, direction: Direction) -> Bool {
     there.is_gone and not @told.has(direction) and @can_hear(there)
   }
 
-  spot = @barn.spot(direction)
-  @script.blanks().any(blank => blank.distance == spot.distance)
+  @script.blanks().any(blank => blank.source == direction)
     and not @told.has(direction)
-    and not @is_spent(spot)
+    and not @is_spent(@barn.spot(direction))
 }
 
 fn Night.is_spent(self, spot: Spot) -> Bool {
@@ -235,8 +241,7 @@ pub fn Night.answer(edit self, blank: Echo) {
 pub fn Night.is_ready(self, direction: Direction) -> Bool {
   claim result == (@answers_about(direction) >= 2 and not @told.has(direction))
 
-  distance = @barn.spot(direction).distance
-  @answered.count(blank => blank.distance == distance) >= answers_to_tell
+  @answered.count(blank => blank.source == direction) >= answers_to_tell
     and not @told.has(direction)
 }
 
@@ -320,29 +325,35 @@ fn Night.mistakes_about(self, direction: Direction) -> List<Text> {
   @mistakes.filter(mistake => mistake.about == direction).map(mistake => mistake.clause)
 }
 
+fn Night.echo_from(self, source: Direction?, pair: Pair) -> Echo {
+  distance = if source is some(direction) { @barn.spot(direction).distance } else { barn_distance }
+  Echo { pair, source, distance }
+}
+
 // Makes one of these calls whose echo hasn't been heard, if there's one left. `previous` is the
 // call before it in the same verse.
 fn Night.ask(
   edit self,
   pairs: [Pair],
-  distance: Distance,
+  source: Direction?,
   previous: Pair?,
   slots: Slots = Map(),
 ) -> Pair? {
-  proved require @barn.is_gone_at(distance) or every pair in pairs { pair.mood != :missing }
+  proved require (source is some(direction) and @barn.spots[Int(direction)].is_gone)
+    or every pair in pairs { pair.mood != :missing }
   proved require @script.accounts_for(slots) and @stands_by(slots)
   claim @barn == old @barn and @mistakes == old @mistakes
   claim if result is some(pair) {
-    pairs.has(pair) and @script.extends(old @script, [Echo { pair, distance }])
+    pairs.has(pair) and @script.extends(old @script, [@echo_from(source, pair)])
   } else {
-    @script == old @script and every pair in pairs { not @script.allows(Echo { pair, distance }) }
+    @script == old @script and every pair in pairs { not @script.allows(@echo_from(source, pair)) }
   }
 
   var shuffled = copy pairs
   @rng.shuffle(edit shuffled)
   shuffled.sort_by(pair => awkwardness(pair, previous))
   for pair in shuffled {
-    echo = Echo { pair, distance }
+    echo = @echo_from(source, pair)
     if not @script.allows(echo) { continue }
     @script.call(echo, slots)
     @script.say([pair.hope])
@@ -360,17 +371,17 @@ fn awkwardness(pair: Pair, previous: Pair?) -> Int {
 
 // Asks a thing about itself, and believes what she makes of the answer.
 fn Night.question(edit self, spot: Spot, previous: Pair? = none) -> Pair? {
-  proved require @barn.agrees_with(spot)
+  proved require @barn.has(spot)
   claim (old @mistakes).is_prefix_of(@mistakes)
   claim @has_called_to(spot, old self)
 
-  pair = try @ask(spot.pairs(), spot.distance, previous)
+  pair = try @ask(spot.pairs(), spot.direction, previous)
   if pair.mistake is some(clause) { @mistakes.push(Mistake { about: spot.direction, clause }) }
   pair
 }
 
 fn Night.question_twice(edit self, spot: Spot) {
-  proved require @barn.agrees_with(spot)
+  proved require @barn.has(spot)
   claim @has_called_to(spot, old self)
 
   first = @question(spot)
@@ -380,7 +391,7 @@ fn Night.question_twice(edit self, spot: Spot) {
 // She recites her map, with a couplet for each direction, and the barn has the last word.
 pub fn Night.end(edit self) {
   claim @barn == old @barn and @told == old @told
-  claim @follows(old self, barn_distance, is_blank: false)
+  claim @follows(old self, none, barn_distance, is_blank: false)
 
   // There's one more echo, the barn's own, and nothing comes after it.
   claim @script.echoes().size == (old @script).echoes().size + 1
@@ -389,7 +400,7 @@ pub fn Night.end(edit self) {
   claim @script.lines.last() is some(:echo(last))
     and if @told.size == 3 { stock.dawn_told.has(last.pair) } else { stock.dawn.has(last.pair) }
 
-  if @has_shown_blank() {
+  if @script.has_blank() {
     @script.break_stanza()
     @script.remark(@tally())
   }
@@ -404,7 +415,7 @@ pub fn Night.end(edit self) {
   @script.break_stanza()
   farewells = if @told.size == barn.gone_count { stock.dawn_told } else { stock.dawn }
   farewell = @rng.choice(farewells) else panic("neither of dawn's files is empty")
-  echo = Echo { pair: farewell, distance: barn_distance }
+  echo = @echo_from(none, farewell)
   @script.say([farewell.hope])
   if not @script.allows(echo) { panic("dawn's echoes are nobody else's") }
   @script.call(echo, Map())

@@ -64,7 +64,7 @@ test "a verse is to the thing that the seed put there, whatever came before" (
   var night = played(seed, turns)
   verse = next_verse(edit night, direction)
   expect verse[1] is :heading(text) and text.contains("{direction.title}: the {spot.thing.name}")
-  expect echoes(verse).all(echo => echo.distance == spot.distance)
+  expect echoes(verse).all(echo => echo.source == direction and echo.distance == spot.distance)
 }
 
 test "a thing answers until it has said all that it can, and then she lets it be" {
@@ -210,9 +210,8 @@ test "she never speaks of a thing that has gone as if it had answered, nor the o
 
 // Answers every blank of the thing in this direction that has been shown.
 fn answer_all(edit night: Night, direction: Direction) {
-  distance = night.barn.spot(direction).distance
   for blank in night.script.blanks().map(shown => copy shown) {
-    if blank.distance == distance { night.answer(blank) }
+    if blank.source == direction { night.answer(blank) }
   }
 }
 

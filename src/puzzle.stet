@@ -8,7 +8,7 @@ pub const invitation =
   `(If you can hear a missing word, type it. "hint" helps, and "tell" tells her.)`
 
 pub fn help(night: Night) -> Text {
-  if night.has_shown_blank() { "{command.help}\n{invitation}" } else { command.help }
+  if night.script.has_blank() { "{command.help}\n{invitation}" } else { command.help }
 }
 
 // The reply to a line that isn't understood.
@@ -31,16 +31,14 @@ pub fn hint(night: Night) -> Text {
   waiting = unanswered(night)
   if waiting.is_empty() { return "No blank is waiting for a word." }
 
-  distances = Set.of(night.script.blanks().map(blank => blank.distance))
-  distances.filter_map(distance => clues_for(night.barn.spot_at(distance), waiting)).join("\n")
+  sources = Set.of(night.script.blanks().filter_map(blank => blank.source))
+  sources.filter_map(direction => clues_for(night.barn.spot(direction), waiting)).join("\n")
 }
 
 pub fn hint_about(night: Night, direction: Direction) -> Text {
   // Until a thing has shown a blank, the reply is the same whether it's there or gone.
-  spec asked = night.barn.spots[Int(direction)]
-  claim if not night.script.echoes()
-      .any(echo => echo.is_blank() and echo.distance == asked.distance) {
-    result == "No blank is waiting at the {asked.thing.name}."
+  claim if not night.script.echoes().any(echo => echo.is_blank() and echo.source == direction) {
+    result == "No blank is waiting at the {night.barn.spots[Int(direction)].thing.name}."
   }
 
   spot = night.barn.spot(direction)
@@ -51,7 +49,7 @@ pub fn hint_about(night: Night, direction: Direction) -> Text {
 
 // Returns one thing's part of the list, if any of these blanks is its own.
 fn clues_for(spot: Spot, waiting: [read Echo]) -> Text? {
-  clues = waiting.filter(blank => blank.distance == spot.distance).map(clue)
+  clues = waiting.filter(blank => blank.source == spot.direction).map(clue)
   if clues.is_empty() { return none }
   "\nThe {spot.thing.name}:\n{clues.join("\n")}"
 }
@@ -63,7 +61,7 @@ fn clue(blank: Echo) -> Text {
 
 // The reply to a blank that has just been answered.
 pub fn acknowledgement(night: Night, blank: Echo) -> Text {
-  spot = night.barn.spot_at(blank.distance)
+  spot = night.barn.spot(blank.source else panic("only a thing leaves a blank"))
   heard = "\"{blank.word()}\" You heard it too."
   if night.told.has(spot.direction) {
     heard

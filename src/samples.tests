@@ -16,7 +16,7 @@ pub fn all_mistakes() -> List<Text> { all_pairs().filter_map(pair => pair.mistak
 
 pub fn echo(word: Str, distance: Distance) -> Echo {
   pair = all_pairs().first_where(each => each.echo == word) else panic("the stock has this echo")
-  Echo { pair, distance }
+  Echo { pair, source: none, distance }
 }
 
 pub fn played(seed: Int, turns: [Direction]) -> Night {

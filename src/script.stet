@@ -1,13 +1,17 @@
 // Everything that's said in a night, in order. All verse is printed from here, so the rules about
 // the night as a whole are claims on this one type.
-import ./barn { Distance }
+import ./barn { Direction, Distance }
 import ./grammar { Slots }
 import ./stock { Pair }
 
 // It takes this many echoes to learn the trick, and so to hear one that isn't there.
 const echoes_before_blanks = 6
 
-pub data Echo { pair: Pair, distance: Distance }
+pub data Echo {
+  pair: Pair,
+  source: Direction?,  // the thing that it comes from, or none for the barn itself
+  distance: Distance,
+}
 
 pub fn Echo.word(self) -> Str { @pair.echo }
 
@@ -98,6 +102,8 @@ pub fn Script.blanks(self) -> List<read Echo> {
 
   blanks
 }
+
+pub fn Script.has_blank(self) -> Bool { not @blanks().is_empty() }
 
 pub fn Script.is_ready_for_blanks(self) -> Bool {
   claim result == (@echoes().count(echo => not echo.is_blank()) >= 6)
