@@ -1,4 +1,4 @@
-// The plan of the barn, as she remembers it from last autumn.
+// Draws the map: where each thing belongs, and whether she has asked it or knows that it has gone.
 import ./barn { Direction }
 import ./night { Night }
 
@@ -26,7 +26,7 @@ fn cell(night: Night, direction: Direction) -> Text {
   "{label(direction).pad_start(4)} {marked}"
 }
 
-fn label(direction: Direction) -> Text {
+pub fn label(direction: Direction) -> Text {
   if direction.level == :wall { direction.short } else { direction.name }
 }
 
@@ -42,23 +42,4 @@ pub fn draw(night: Night) -> Text {
       Text(cells.map(text => text.pad_end(cell_width)).join("").trim_end())
     })
     .join("\n")
-}
-
-pub fn prompt(night: Night) -> Text {
-  // It begins with the time, under a warning just if the next turn is the last.
-  claim if night.turns() == 39 {
-    result.starts_with("(There's time for just one more turn.)\nIt's {night.time()}. ")
-  } else {
-    result.starts_with("It's {night.time()}. ")
-  }
-
-  unasked = night.unasked()
-  question = if unasked.is_empty() {
-    "Her map is finished. Press Enter for dawn, or ask something again."
-  } else {
-    "Where should she face? (Still to ask: {unasked.map(label).join(" ")})"
-  }
-
-  warning = if night.is_last_turn() { "(There's time for just one more turn.)\n" } else { "" }
-  "{warning}It's {night.time()}. {question}"
 }

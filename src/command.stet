@@ -17,12 +17,6 @@ pub type Command =
   | missing_word(Echo)
   | unknown
 
-pub const help = """
-  Type where she should face: n, ne, e, se, s, sw, w, nw, up or down.
-  Left, right, behind, again and the name of a thing work too.
-  Enter lets her choose. "map" shows the barn, and "dawn" ends the night.
-  """
-
 const filler: List<Text> = typing.orders + ["at", "please", "the", "to"]
 
 const telling_marks: List<Char> = ['.', ',', ':', ';', '!', '-', '\'', '"', '‘', '’', '“', '”']

@@ -4,8 +4,8 @@ import io
 import ./chart
 import ./command { Command }
 import ./grammar
+import ./messages
 import ./night { Night }
-import ./puzzle
 import ./script { Line, Script }
 import ./stage
 
@@ -24,7 +24,7 @@ claim before Night.tell(_, direction) {
 claim never uses io.Reader.read_line except [read_command]
 
 claim before read_command(_, night) {
-  last Console.print(text) returned _ and text == "\n{chart.prompt(night)}"
+  last Console.print(text) returned _ and text == "\n{messages.prompt(night)}"
 }
 
 claim before Night.face(night, _) { was_prompted(night) }
@@ -94,36 +94,35 @@ fn play(seed: Int, is_quick: Bool) {
   claim before perform(_, is_hurried) { is_hurried == is_quick }
 
   var night = Night(seed), input = io.stdin()
-  Console.print("WHAT THE BARN SAID BACK (seed {seed})")
+  Console.print(messages.title(seed))
   perform(night.script.lines, is_quick)
-  Console.print("\nThe barn, as she left it last autumn:\n\n{chart.draw(night)}\n\n{command.help}")
+  Console.print("\n{messages.introduction(night)}")
 
   while not night.is_over() {
-    Console.print("\n{chart.prompt(night)}")
+    Console.print("\n{messages.prompt(night)}")
     performed = night.script.lines.size
-    was_invited = night.script.has_blank()
     match read_command(edit input, night) {
       :face(direction) => night.face(direction)
       :tell(direction) => night.tell(direction)
-      :nothing_to_tell => Console.print("You have nothing to tell her.")
+      :nothing_to_tell => Console.print(messages.nothing_to_tell)
       :map => Console.print("\n{chart.draw(night)}")
-      :help => Console.print("\n{puzzle.help(night)}")
-      :hint => Console.print(puzzle.hint(night))
-      :hint_about(direction) => Console.print(puzzle.hint_about(night, direction))
-      :unknown => Console.print(puzzle.pardon(night))
+      :help => Console.print("\n{messages.help(night)}")
+      :hint => Console.print(messages.hint(night))
+      :hint_about(direction) => Console.print(messages.hint_about(night, direction))
+      :unknown => Console.print(messages.pardon(night))
       :missing_word(blank) => {
         night.answer(blank)
-        Console.print(puzzle.acknowledgement(night, blank))
+        Console.print(messages.acknowledgement(night, blank))
       }
       :dawn => break
     }
 
-    perform(night.script.lines[performed..], is_quick)
-    if night.script.has_blank() and not was_invited and not night.is_over() {
-      Console.print(puzzle.invitation)
-    }
+    verse = night.script.lines[performed..]
+    perform(verse, is_quick)
+    if messages.invitation_after(verse, night) is some(invitation) { Console.print(invitation) }
   }
 
+  if messages.tally(night) is some(tally) { Console.print("\n{tally}") }
   performed = night.script.lines.size
   night.end()
   perform(night.script.lines[performed..], is_quick)

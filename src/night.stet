@@ -400,11 +400,6 @@ pub fn Night.end(edit self) {
   claim @script.lines.last() is some(:echo(last))
     and if @told.size == 3 { stock.dawn_told.has(last.pair) } else { stock.dawn.has(last.pair) }
 
-  if @script.has_blank() {
-    @script.break_stanza()
-    @script.remark(@tally())
-  }
-
   @script.begin("Dawn: her map")
   @compose("dawn", Map())
   for index, direction in Direction.all {
@@ -419,11 +414,6 @@ pub fn Night.end(edit self) {
   @script.say([farewell.hope])
   if not @script.allows(echo) { panic("dawn's echoes are nobody else's") }
   @script.call(echo, Map())
-}
-
-fn Night.tally(self) -> Text {
-  words = "Missing words heard: {@answered.size} of {@script.blanks().size}."
-  "{words} Things that she knows have gone: {@told.size} of {barn.gone_count}."
 }
 
 fn Night.recite(edit self, spot: Spot) {

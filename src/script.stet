@@ -15,6 +15,8 @@ pub data Echo {
 
 pub fn Echo.word(self) -> Str { @pair.echo }
 
+pub fn Echo.letter_count(self) -> Int { @word().bytes.count(byte => byte.is_letter()) }
+
 pub fn Echo.is_blank(self) -> Bool { @pair.mood == :missing }
 
 pub type Line = heading(Text) | aside(Text) | verse(Text) | echo(Echo) | gap

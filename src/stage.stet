@@ -23,11 +23,7 @@ spec fn column(line: [u8]) -> Int { line.find_where(byte => not is_trail(byte)) 
 fn echo_text(echo: Echo) -> Text {
   claim result.size > 0 and not is_trail(result[0])
 
-  if echo.is_blank() {
-    "_".repeat(echo.word().bytes.count(byte => byte.is_letter())) + "."
-  } else {
-    echo.word()
-  }
+  if echo.is_blank() { "_".repeat(echo.letter_count()) + "." } else { echo.word() }
 }
 
 pub fn text(line: Line) -> Text {
