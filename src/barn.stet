@@ -79,4 +79,18 @@ fn fits(thing: Thing, direction: Direction, is_gone: Bool) -> Bool {
 
 pub fn Barn.spot(self, direction: Direction) -> read Spot { @spots[Int(direction)] }
 
+// Returns the direction that has this name, or whose thing has. The name has no spaces.
+pub fn Barn.direction_named(self, name: Str) -> Direction? {
+  for spot in @spots {
+    names = [spot.direction.name, spot.direction.short, spot.thing.name.replace(" ", "")]
+    if names.has(name) { return spot.direction }
+  }
+
+  match name {
+    "above" => :up
+    "below" => :down
+    else => none
+  }
+}
+
 pub spec fn Barn.has(self, spot: Spot) -> Bool { identical(@spots[Int(spot.direction)], spot) }

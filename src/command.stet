@@ -1,9 +1,9 @@
-// Understands what the player types.
-import unicode
+// What a typed line asks for, in this barn and at this point in the night. Its words and forms are
+// read by typing.stet.
 import ./barn { Direction }
 import ./night { Night }
 import ./script { Echo }
-import ./typing
+import ./typing { Typed }
 
 pub type Command =
   | face(Direction)
@@ -16,10 +16,6 @@ pub type Command =
   | dawn
   | missing_word(Echo)
   | unknown
-
-const filler: List<Text> = typing.orders + ["at", "please", "the", "to"]
-
-const telling_marks: List<Char> = ['.', ',', ':', ';', '!', '-', '\'', '"', '‘', '’', '“', '”']
 
 const compass_points = 8
 
@@ -36,53 +32,19 @@ fn her_choice(night: Night) -> Direction? {
   choices.first_where(direction => Int(direction) > last) else choices.first()
 }
 
-// Joining the words makes "north east", "north-east" and "northeast" the same.
-fn gist(line: Str) -> Text {
-  typing.words(line).filter(each => not filler.has(each)).join("")
-}
-
-// Returns the direction that has this name, or whose thing has.
-fn named(word: Str, night: Night) -> Direction? {
-  for spot in night.barn.spots {
-    names = [spot.direction.name, spot.direction.short, spot.thing.name.replace(" ", "")]
-    if names.has(word) { return spot.direction }
-  }
-
-  match word {
-    "above" => :up
-    "below" => :down
-    else => none
-  }
-}
-
-// Returns the words that count in a `tell` or a `hint`. They're kept apart, so "tell here" isn't
-// "tell her e". Other filler counts, since "tell her to go west" isn't about what's there.
-fn request_words(line: Str) -> List<Text> { typing.words(line).filter(each => each != "please") }
-
-fn after_optional(word: Str, said: [Text]) -> [Text] {
-  if said.first() is some(first) and first == word { said[1..] } else { said }
-}
-
-// Returns the direction that these words name, after an optional "about" and an optional "the".
-fn subject_direction(subject: [Text], night: Night) -> Direction? {
-  name = after_optional("the", after_optional("about", subject))
-  if name.any(each => filler.has(each)) { none } else { named(name.join(""), night) }
-}
-
-// `subject` is whatever follows "tell" or "tell her".
-fn telling(subject: [Text], night: Night) -> Command {
+fn telling(name: Text?, night: Night) -> Command {
   claim result is not :missing_word(_)
   claim if result is :tell(direction) { night.is_ready(direction) }
 
   // A thing that's named is told just if it's ready, and any other gets one and the same refusal.
-  claim if not subject.is_empty() and subject_direction(subject, night) is some(direction) {
+  claim if name is some(given) and night.barn.direction_named(given) is some(direction) {
     result == if night.is_ready(direction) { Command.tell(direction) } else { :nothing_to_tell }
   }
 
-  candidates: List<Direction> = if subject.is_empty() {
-    night.answered.filter_map(blank => blank.source)
+  candidates: List<Direction> = if name is some(given) {
+    [night.barn.direction_named(given) else return :unknown]
   } else {
-    [subject_direction(subject, night) else return :unknown]
+    night.answered.filter_map(blank => blank.source)
   }
 
   direction = candidates.last_where(each => night.is_ready(each)) else return :nothing_to_tell
@@ -94,34 +56,22 @@ fn blank_for(word: Str, night: Night) -> Echo? {
   claim every shown in night.script.lines {
     if shown is :echo(echo) and echo.is_blank() {
       every spelling in echo.pair.spellings() {
-        if gist(spelling) == word { result is not none }
+        if Typed(spelling).gist() == word { result is not none }
       }
     }
   }
 
-  night.script.blanks().first_where(blank => blank.pair.spellings().any(each => gist(each) == word))
-}
-
-// Splitting a line into words drops all but its English letters, so the rest has to be meaningless.
-// The left arrow key sends an escape and "[D", which isn't "d". U+FFFD is a byte that wasn't text.
-fn is_plain(char: Char) -> Bool {
-  char is 'a'..='z' | 'A'..='Z'
-    or char.is_space()
-    or (unicode.is_punctuation_or_symbol(char) and char != '\u{fffd}')
-}
-
-// Any other mark may be a question, or stand for another thing.
-fn suits_telling(char: Char) -> Bool {
-  char is 'a'..='z' | 'A'..='Z' or char.is_space() or telling_marks.has(char)
+  night.script.blanks()
+    .first_where(blank => blank.pair.spellings().any(each => Typed(each).gist() == word))
 }
 
 // Whether the line is these words, in any case, with any spaces and punctuation between them.
 spec fn is_typing_of(line: Str, answer: Str) -> Bool {
-  line.chars.all(is_plain) and typing.words(line) == typing.words(answer)
+  line.chars.all(typing.is_plain) and typing.words(line) == typing.words(answer)
 }
 
 fn is_name_of(words: [Text], direction: Direction, night: Night) -> Bool {
-  named(words.join(""), night) == direction
+  night.barn.direction_named(words.join("")) == direction
 }
 
 spec fn is_about(said: [Text], direction: Direction, night: Night) -> Bool {
@@ -163,7 +113,7 @@ pub fn parse(line: Str, night: Night) -> Command {
   claim if result is :missing_word(blank) {
     night.script.echoes().has(blank)
       and blank.is_blank()
-      and any spelling in blank.pair.spellings() { gist(line) == gist(spelling) }
+      and any spelling in blank.pair.spellings() { Typed(line).gist() == Typed(spelling).gist() }
   }
 
   // Trying to turn her never gives a word away.
@@ -177,38 +127,28 @@ pub fn parse(line: Str, night: Night) -> Command {
   claim if result is :tell(direction) { is_telling(typing.words(line), direction, night) }
   claim if result is :tell(_) | :nothing_to_tell { has_only_telling_marks(line) }
 
-  if not line.chars.all(is_plain) { return :unknown }
+  // This comes first, since the words would hide whatever isn't plain.
+  if not line.chars.all(typing.is_plain) { return :unknown }
 
-  word = gist(line)
-  if blank_for(word, night) is some(blank) and not typing.is_order(line) {
+  // An answer comes before any command, so that a missing word can never turn her or end the night.
+  typed = Typed(line)
+  if not typed.is_order() and blank_for(typed.gist(), night) is some(blank) {
     return :missing_word(blank)
   }
 
-  if line.is_blank() {
-    return if her_choice(night) is some(next) { :face(next) } else { :dawn }
-  }
-
-  if line.trim() == "?" { return :help }
-  if named(word, night) is some(direction) { return :face(direction) }
-
-  said = request_words(line)
-  if said is ["tell", ..] and line.chars.all(suits_telling) {
-    return telling(after_optional("her", said[1..]), night)
-  }
-
-  if said.join("") == "hint" { return :hint }
-  if said is ["hint", ..] and subject_direction(said[1..], night) is some(direction) {
-    return :hint_about(direction)
-  }
-
-  match word {
-    "left" => :face(turned(night, -1))
-    "right" => :face(turned(night, 1))
-    "behind" | "back" | "round" | "around" => :face(turned(night, compass_points / 2))
-    "again" | "ahead" => :face(night.faced.last() else Direction.north)
-    "map" | "m" => :map
-    "help" | "h" => :help
-    "dawn" | "sleep" | "quit" | "q" | "exit" => :dawn
-    else => :unknown
+  match typed.form() {
+    :empty => if her_choice(night) is some(next) { :face(next) } else { :dawn }
+    :name(name) => :face(night.barn.direction_named(name) else return :unknown)
+    :left => :face(turned(night, -1))
+    :right => :face(turned(night, 1))
+    :behind => :face(turned(night, compass_points / 2))
+    :again => :face(night.faced.last() else Direction.north)
+    :tell(name) => telling(name, night)
+    :hint(none) => :hint
+    :hint(some(name)) => :hint_about(night.barn.direction_named(name) else return :unknown)
+    :map => :map
+    :help => :help
+    :dawn => :dawn
+    :malformed => :unknown
   }
 }

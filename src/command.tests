@@ -1,3 +1,4 @@
+import unicode
 import ./lexicon
 import ./samples { all_blanks, played, round_the_barn, seeds_with_everything, type_words }
 import ./stock
