@@ -31,9 +31,10 @@ fn repertoire(thing: Thing, is_gone: Bool) -> [Pair] {
 // Returns what she can call here.
 pub fn Spot.pairs(self) -> [Pair] { repertoire(@thing, @is_gone) }
 
-// The spots are in the order of their directions.
-pub type Barn { pub readonly spots: List<Spot> }
-  where spots.size == spot_count and every at in 0..spots.size { Int(spots[at].direction) == at }
+pub type Barn { pub readonly spots: List<Spot> } where spots.size == spot_count
+  // Each spot is at its own direction's index.
+  claim every at in 0..@spots.size { Int(@spots[at].direction) == at }
+
   // No two things are equally far.
   claim every far: Int { @spots.count(spot => spot.distance == far) <= 1 }
 
@@ -49,12 +50,18 @@ pub fn Barn.new(seed: Int) -> Barn {
   prove distances == [1, 2, 3, 4, 5, 6, 7, 8, 9, 10]
   prove every far: Int { distances.count(each => each == far) <= 1 }
   prove directions.count(each => each.level != :floor) == 9
+  prove every at in 0..spot_count { directions.count(each => Int(each) == at) == 1 }
   rng.shuffle(edit unplaced)
   rng.shuffle(edit distances)
   rng.shuffle(edit directions)
 
   var spots = List<Spot>()
   for index, direction in directions {
+    invariant every at in 0..spot_count {
+      spots.count(spot => Int(spot.direction) == at)
+        == directions[..index].count(each => Int(each) == at)
+    }
+
     invariant every far: Int {
       spots.count(spot => spot.distance == far) == distances[..index].count(each => each == far)
     }
@@ -70,7 +77,16 @@ pub fn Barn.new(seed: Int) -> Barn {
     spots.push(Spot { direction, thing, distance: distances[index], is_gone })
   }
 
-  Barn { spots: spots.sorted_by(spot => Int(spot.direction)) }
+  sorted = spots.sorted_by(spot => Int(spot.direction))
+  proof each_is_at_its_index(sorted)
+  Barn { spots: sorted }
+}
+
+proof fn each_is_at_its_index(spots: [Spot]) {
+  require spots.size == spot_count
+  require every at in 1..spots.size { Int(spots[at - 1].direction) <= Int(spots[at].direction) }
+  require every at in 0..spot_count { spots.count(spot => Int(spot.direction) == at) == 1 }
+  claim every at in 0..spots.size { Int(spots[at].direction) == at }
 }
 
 fn fits(thing: Thing, direction: Direction, is_gone: Bool) -> Bool {
