@@ -32,6 +32,7 @@ fn her_choice(night: Night) -> Direction? {
   choices.first_where(direction => Int(direction) > last) else choices.first()
 }
 
+// With no name, a telling means the ready thing whose word was typed last.
 fn telling(name: Text?, night: Night) -> Command {
   claim result is not :missing_word(_)
   claim if result is :tell(direction) { night.is_ready(direction) }
@@ -56,13 +57,13 @@ fn blank_for(word: Str, night: Night) -> Echo? {
   claim every shown in night.script.lines {
     if shown is :echo(echo) and echo.is_blank() {
       every spelling in echo.pair.spellings() {
-        if Typed(spelling).gist() == word { result is not none }
+        if Typed(spelling).gist == word { result is not none }
       }
     }
   }
 
   night.script.blanks()
-    .first_where(blank => blank.pair.spellings().any(each => Typed(each).gist() == word))
+    .first_where(blank => blank.pair.spellings().any(each => Typed(each).gist == word))
 }
 
 // Whether the line is these words, in any case, with any spaces and punctuation between them.
@@ -113,7 +114,7 @@ pub fn parse(line: Str, night: Night) -> Command {
   claim if result is :missing_word(blank) {
     night.script.echoes().has(blank)
       and blank.is_blank()
-      and any spelling in blank.pair.spellings() { Typed(line).gist() == Typed(spelling).gist() }
+      and any spelling in blank.pair.spellings() { Typed(line).gist == Typed(spelling).gist }
   }
 
   // Trying to turn her never gives a word away.
@@ -132,7 +133,7 @@ pub fn parse(line: Str, night: Night) -> Command {
 
   // An answer comes before any command, so that a missing word can never turn her or end the night.
   typed = Typed(line)
-  if not typed.is_order() and blank_for(typed.gist(), night) is some(blank) {
+  if blank_for(typed.gist, night) is some(blank) and not typing.has_order(typed.words) {
     return :missing_word(blank)
   }
 

@@ -48,8 +48,8 @@ pub fn help(night: Night) -> Text {
 
 // The verse that has the night's first blank invites an answer, if there's still time for one.
 pub fn invitation_after(verse: [Line], night: Night) -> Text? {
-  first = try night.script.blanks().first()
-  has_first = verse.any(line => line is :echo(echo) and echo == first)
+  added = verse.count(line => line is :echo(echo) and echo.is_blank())
+  has_first = added > 0 and added == night.script.blanks().size
   if has_first and not night.is_over() { invitation } else { none }
 }
 

@@ -100,7 +100,7 @@ pub fn Night.new(seed: Int) -> Night {
 
 // She never asks a thing without getting it wrong.
 pub fn Night.unasked(self) -> List<Direction> {
-  Direction.all.filter(direction => @mistakes_about(direction).is_empty())
+  Direction.all.filter(direction => not @mistakes.any(mistake => mistake.about == direction))
 }
 
 fn slots_for(spot: Spot) -> Slots {

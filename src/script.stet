@@ -9,8 +9,8 @@ const echoes_before_blanks = 6
 
 pub data Echo {
   pair: Pair,
-  source: Direction?,  // the thing that it comes from, or none for the barn itself
   distance: Distance,
+  source: Direction?,  // the thing that it comes from, or none for the barn itself
 }
 
 pub fn Echo.word(self) -> Str { @pair.echo }

@@ -91,7 +91,7 @@ pub fn Pair.line(self, slots: Slots) -> Text {
 pub fn Pair.is_greeting(self) -> Bool { @call.starts_with("Good evening") }
 
 // An order is never taken as an answer, so a blank spelled "look out" could never be filled.
-pub type Spelling = Text where not typing.Typed(it).is_order()
+pub type Spelling = Text where not typing.has_order(typing.words(it))
 
 // Returns each way in which a player who has only heard the echo may write it.
 pub fn Pair.spellings(self) -> List<Spelling> {

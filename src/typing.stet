@@ -67,16 +67,17 @@ pub fn words(line: Str) -> List<Text> {
   lexicon.split_words(line.replace("'", " "))
 }
 
-// A line, split into words once for all that's asked of it.
-pub data Typed { text: Str, words: List<Text> }
+pub fn has_order(said: [Text]) -> Bool { said.any(word => orders.has(word)) }
 
-pub fn Typed.new(text: Str) -> Typed { Typed { text, words: words(text) } }
+// A line, read once for all that's asked of it. Its gist is the words that aren't filler, run
+// together, so that "north east", "north-east" and "to the northeast" are all the same.
+pub data Typed { text: Str, words: List<Text>, gist: Text }
 
-pub fn Typed.is_order(self) -> Bool { @words.any(word => orders.has(word)) }
-
-// Returns the words that aren't filler, run together, so that "north east", "north-east" and "to
-// the northeast" are all the same.
-pub fn Typed.gist(self) -> Text { @words.filter(word => not filler.has(word)).join("") }
+pub fn Typed.new(text: Str) -> Typed {
+  said = words(text)
+  gist = said.filter(word => not filler.has(word)).join("")
+  Typed { text, words: said, gist }
+}
 
 // No line has two forms, but any that has no other may be a name, so that comes last.
 pub fn Typed.form(self) -> Form {
@@ -91,8 +92,7 @@ pub fn Typed.form(self) -> Form {
 
   if hint_form(said) is some(hint) { return hint }
 
-  gist = @gist()
-  keyword(gist) else :name(gist)
+  keyword(@gist) else :name(@gist)
 }
 
 // Reads "tell [her] [SUBJECT]". The words are kept apart, so "tell here" isn't "tell her e".
