@@ -201,6 +201,12 @@ test "she isn't told by a line that only looks like telling" {
   expect parse(typed, after_answering(["flue", "ember", "loan", "taken"])) == :unknown
 }
 
+test "filler can't pass for part of a name" {
+  night = after_answering([])
+  expect parse("{each("", "tell ", "hint ")}nor the ast", night) == :unknown
+  expect parse("hint nor theast", night) == :hint_about(:northeast)
+}
+
 test "sending her somewhere doesn't tell her that the thing there has gone" {
   typed = each(`tell her "go west"`, "tell her go", "tell the", "go tell her", "tell woodpile the")
   expect parse(typed, after_answering(["ember", "flue"])) == :unknown
