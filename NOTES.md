@@ -29,18 +29,15 @@
 - The barn itself answers twice at dusk, and has the last word at dawn. "Good evening, barn!" is her
   first call, or she doesn't make it.
 - A verse has two echoes while its thing has two left. When a thing has none, she just nods to it.
-- She's shy of a thing that has gone, and doesn't call there until six echoes have been heard.
+- While it's too early for a blank, she's shy of a thing that has gone, and doesn't call there.
 - Once she has made a mistake, every verse repeats one. The exceptions are her first verse to a gone
   thing, any in which she's too shy to call it, and those about a thing that she knows has gone.
 
 ### The barn and the hours
-- A barn has ten spots: the eight compass points, up and down. Each is a different distance away,
-  from 1 to 10 wingbeats. The thing on the floor is never one of the three that have gone.
-- An echo waits 0.2 s, plus 0.18 s for each wingbeat, even if output isn't a terminal. Only
-  `--quick` skips that.
-- The night runs from 8:00 to 6:00, at a quarter of an hour a turn. Facing a thing is a turn, and so
-  is telling her about one. Nothing else takes time, not even a `tell` that's refused.
-- Dawn comes when I ask for it, when input ends, or after the 40th turn, even if that shows a blank.
+- Things are from 1 to 10 wingbeats away. The one on the floor has never gone.
+- An echo waits 0.2 s, plus 0.18 s for each wingbeat, even if output isn't a terminal.
+- Only facing a thing and telling her take time, so a `tell` that's refused takes none. Dawn comes
+  after the 40th turn, even if that shows a blank.
 - Once her map is finished, the prompt reads "It's 10:30. Her map is finished. Press Enter for dawn,
   or ask something again." Every prompt at 5:45, of either kind, has "(There's time for just one
   more turn.)" directly above it.
@@ -59,9 +56,8 @@
   `tell the` or `go to hint`, the line isn't understood.
 - A telling may have only spaces and `. , : ; ! - ' " ‘ ’ “ ”` beside its letters. With any other
   mark or picture it isn't understood, whether or not anything is ready.
-- `left` and `right` turn one compass point, from the last one that she faced. "Go back" turns her
-  round, as `behind` does, and doesn't return to the last thing.
-- An empty line goes on round to the next thing that she hasn't asked, or to dawn if there's none.
+- `left`, `right` and `behind` turn from the last compass point that she faced, and an empty line
+  goes on round from the last thing.
 
 ### Blanks and hints
 - A blank has an underscore for each letter of the verse's own spelling. Its word isn't understood
